@@ -1,0 +1,81 @@
+// Numbers the readings, holds them, and gives each one out once: to the feed, in time order, or as
+// late. It doesn't decide when to publish, so its claims hold whatever the clocks do.
+import ./lines { Reading }
+
+pub data Arrival { checkpoint: Text, reading: Reading, received: Moment }
+
+// The readings of a race are numbered from 1, in the order that they arrived.
+pub data Entry { number: Int, arrival: Arrival }
+
+pub fn Entry.time(self) -> Moment { @arrival.reading.time }
+
+pub type LateReason = too_late | clock_ahead | clock_behind
+pub data Late { entry: Entry, reason: LateReason }
+
+pub type Ledger {
+  pub readonly count: Int = 0,
+  pub readonly published: Moment? = none,  // the time of the feed's last reading
+  pub readonly held: Heap<Entry> = Heap(),
+}
+  claim is_heap(@held.items(), comes_before)
+  claim every entry in @held.items() { not @has_moved_past(entry.time()) }
+
+pub fn Ledger.new() -> Ledger { Ledger {} }
+
+// Readings with the same time stay in the order that they arrived.
+fn comes_before(a: Entry, b: Entry) -> Bool {
+  a.time() < b.time() or (a.time() == b.time() and a.number < b.number)
+}
+
+pub fn Ledger.has_moved_past(self, time: Moment) -> Bool {
+  @published is some(last) and time < last
+}
+
+// Holds the reading for the feed, or else returns it as late.
+pub fn Ledger.admit(edit self, take arrival: Arrival, refusal: LateReason?) -> Late? {
+  claim @count == old @count + 1 and @published == old @published
+  claim (result is not none)
+    == (refusal is not none or (@published is some(last) and (old arrival).reading.time < last))
+  claim if result is some(late) {
+    late.entry == Entry { number: @count, arrival: old arrival }
+      and late.reason == (refusal else :too_late)
+      and identical(@held, old @held)
+  } else {
+    is_permutation(
+      @held.items(),
+      (old @held).items() + [Entry { number: @count, arrival: old arrival }],
+    )
+  }
+
+  @count += 1
+  entry = Entry { number: @count, arrival }
+  if refusal is some(reason) { return Late { entry, reason } }
+  if @has_moved_past(entry.time()) { return Late { entry, reason: :too_late } }
+  @held.push(entry, comes_before)
+  none
+}
+
+// Returns the next part of the feed, which is every held reading up to and including that time.
+pub fn Ledger.publish(edit self, through: Moment) -> List<Entry> {
+  // No reading is lost or repeated.
+  claim is_permutation(result + @held.items(), (old @held).items()) and @count == old @count
+  claim every entry in result { entry.time() <= through }
+  claim every entry in @held.items() { entry.time() > through }
+
+  // Time doesn't run backward, within this part or from the last one.
+  claim every i in 1..result.size { result[i - 1].time() <= result[i].time() }
+  claim if old @published is some(last) {
+    every entry in result { last <= entry.time() }
+  }
+
+  claim @published == if result.last() is some(last) { last.time() } else { old @published }
+
+  var feed = List<Entry>()
+  while @held.peek() is some(first) and first.time() <= through {
+    entry = @held.pop(comes_before) else panic("the heap has a first entry")
+    @published = entry.time()
+    feed.push(entry)
+  }
+
+  feed
+}
