@@ -1,0 +1,11 @@
+// Times for tests, as seconds after the gun.
+import ./pace { Now, Timing }
+
+pub const timing = Timing { wait: 10s, max_lag: 20s, max_ahead: 15s, max_age: 1h }
+
+// The gun is at 2027-03-01T09:00:00Z, when a test's simulated clock starts.
+pub fn at(second: Int) -> Moment { Moment.from_seconds(1_803_891_600 + second) }
+
+pub fn now_at(second: Int) -> Now {
+  Now { wall: at(second), steady: MonotonicTime.distant_past() + 1s * second }
+}

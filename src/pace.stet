@@ -1,0 +1,124 @@
+// Decides which clocks to believe, and how far the feed may go.
+import ./ledger { LateReason }
+
+pub type Span = Duration where it >= 0s, "can't be negative"
+
+pub data Timing {
+  wait: Span,       // how long to hold a reading for a checkpoint that's quiet
+  max_lag: Span,    // how much longer to hold it for one that's sending, but is behind
+  max_ahead: Span,  // how far a reading's time may be ahead of the merger's clock
+  max_age: Span,    // how far it may be behind
+}
+
+// Waits are measured by the steady clock, so setting the machine's date can't shorten them.
+pub data Now { wall: Moment, steady: MonotonicTime }
+
+// No reading has a time this early, since the years of readings start at 0.
+const distant_past = Moment.from_seconds(-500_000_000_000)
+
+// An old reading may be from a backlog, so the limit on age is much wider than the other.
+pub fn Timing.clock_fault(self, time: Moment, now: Moment) -> LateReason? {
+  if time - now > @max_ahead { return :clock_ahead }
+  if now - time > @max_age { return :clock_behind }
+  none
+}
+
+// The latest time of any reading that arrived at least `delay` ago.
+type DelayedTime {
+  delay: Duration,
+  latest: Moment = distant_past,
+  pending: Deque<(MonotonicTime, Moment)> = Deque(),  // when each later time falls due
+}
+
+fn DelayedTime.note(edit self, time: Moment, now: MonotonicTime) {
+  if edit @pending.last() is some(last) {
+    if time <= last.1 { return }
+
+    // A round's readings share one entry, so a backlog doesn't make the queue long.
+    if last.0 == now + @delay {
+      last.1 = time
+      return
+    }
+  }
+
+  @pending.push_back((now + @delay, time))
+}
+
+fn DelayedTime.advance(edit self, now: MonotonicTime) {
+  while @pending.first() is some((due, time)) and due <= now {
+    @latest = max(@latest, time)
+    @pending.pop_front()
+  }
+}
+
+pub data Progress { reached: Moment, heard: MonotonicTime }
+
+pub type Pace {
+  pub readonly timing: Timing,
+  pub readonly checkpoints: List<Progress>,
+  waited: DelayedTime,
+  overdue: DelayedTime,
+}
+
+// Every checkpoint starts as if it had just been heard, so that each gets a wait to connect in.
+pub fn Pace.new(timing: Timing, checkpoint_count: Size, now: Now) -> Pace {
+  Pace {
+    timing,
+    checkpoints: List.filled(checkpoint_count, Progress {
+      reached: distant_past,
+      heard: now.steady,
+    }),
+    waited: DelayedTime { delay: timing.wait },
+    overdue: DelayedTime { delay: timing.wait + timing.max_lag },
+  }
+}
+
+// Records that the checkpoint is alive, and has sent its readings from before that time.
+pub fn Pace.hear(edit self, checkpoint: Size, time: Moment, now: Now) {
+  require checkpoint < @checkpoints.size
+
+  edit progress = @checkpoints[checkpoint]
+  progress = Progress { reached: max(progress.reached, time), heard: now.steady }
+}
+
+// Starts a reading's wait. It runs from the reading's arrival, so that after an outage the first
+// backlog to arrive doesn't make all the others late.
+pub fn Pace.start_wait(edit self, time: Moment, now: Now) {
+  @waited.note(time, now.steady)
+  @overdue.note(time, now.steady)
+}
+
+// Returns the time up to which readings may be published now.
+pub fn Pace.horizon(edit self, now: Now) -> Moment {
+  require @checkpoints.size > 0
+  claim @checkpoints == old @checkpoints and @timing == old @timing
+
+  // Whatever the others have sent, the feed only leaves a checkpoint behind at times that are a
+  // whole wait ago. So no other clock can make a prompt reading late.
+  claim every progress in @checkpoints {
+    result <= progress.reached or result <= now.wall - @timing.wait
+  }
+
+  // A checkpoint that's still sending gets the longer wait.
+  claim every progress in @checkpoints {
+    if now.steady - progress.heard < @timing.wait {
+      result <= progress.reached or result <= now.wall - @timing.wait - @timing.max_lag
+    }
+  }
+
+  // What every checkpoint has passed doesn't wait.
+  claim any progress in @checkpoints { progress.reached <= result }
+
+  @waited.advance(now.steady)
+  @overdue.advance(now.steady)
+
+  // A fast clock's readings also wait for the merger's clock to catch up with them.
+  waited = min(@waited.latest, now.wall - @timing.wait)
+  overdue = min(@overdue.latest, now.wall - @timing.wait - @timing.max_lag)
+  limits = @checkpoints.map(progress => {
+    is_quiet = now.steady - progress.heard >= @timing.wait
+    max(progress.reached, if is_quiet { waited } else { overdue })
+  })
+
+  limits.min() else panic("there's a checkpoint")
+}
