@@ -1,4 +1,7 @@
-// Times for tests, as seconds after the gun.
+// Times and events for tests. A time is given as seconds after the gun.
+import ./events { Event }
+import ./ledger { Arrival }
+import ./lines { Bib, Reading }
 import ./pace { Now, Timing }
 
 pub const timing = Timing { wait: 10s, max_lag: 20s, max_ahead: 15s, max_age: 1h }
@@ -8,4 +11,10 @@ pub fn at(second: Int) -> Moment { Moment.from_seconds(1_803_891_600 + second) }
 
 pub fn now_at(second: Int) -> Now {
   Now { wall: at(second), steady: MonotonicTime.distant_past() + 1s * second }
+}
+
+// A reading that arrived a second after it was taken.
+pub fn reading_event(checkpoint: Str, bib: Bib, second: Int) -> Event {
+  reading = Reading { time: at(second), bib }
+  :reading(Arrival { checkpoint, reading, received: at(second + 1) }, none)
 }

@@ -1,4 +1,4 @@
-fn at(second: Int) -> Moment { Moment.from_seconds(second) }
+import ./helpers { at }
 
 fn arrival(second: Int) -> Arrival {
   Arrival { checkpoint: "10k", reading: Reading { time: at(second), bib: 7 }, received: at(0) }
