@@ -1,0 +1,96 @@
+// The merger's rules, with no files or pipes: bytes and the time go in, and batches come out.
+import ./events { Event, Output, ReceivedScrap }
+import ./ledger { Arrival, Ledger }
+import ./lines { Message, Reading, Splitter }
+import ./pace { Now, Pace, Timing }
+
+// Events for the journal, and the output that may be written once they're in it.
+pub data Batch { events: List<Event> = [], output: Output = Output {} }
+
+type Checkpoint { name: Text, splitter: Splitter }
+
+pub type Merger {
+  pub readonly ledger: Ledger,
+  pub readonly pace: Pace,
+  checkpoints: List<Checkpoint>,
+  batch: Batch = Batch {},
+}
+
+// `ledger` is what earlier runs left. The readings that it holds start their waits again.
+pub fn Merger.new(names: [Text], timing: Timing, take ledger: Ledger, now: Now) -> Merger {
+  var pace = Pace.new(timing, names.size, now)
+  for entry in ledger.held.unordered() { pace.start_wait(entry.time(), now) }
+  checkpoints = names.map(name => Checkpoint { name, splitter: Splitter.new() })
+  Merger { ledger, pace, checkpoints }
+}
+
+pub fn Merger.receive(edit self, checkpoint: Size, bytes: [u8], now: Now) {
+  for message in @checkpoints[checkpoint].splitter.push(bytes) { @handle(checkpoint, message, now) }
+}
+
+pub fn Merger.hang_up(edit self, checkpoint: Size, now: Now) {
+  if @checkpoints[checkpoint].splitter.hang_up() is some(scrap) {
+    @handle(checkpoint, :scrap(scrap), now)
+  }
+}
+
+// Publishes the readings whose turn has come.
+pub fn Merger.advance(edit self, now: Now) {
+  // The feed never moves to a time that would make a checkpoint's next reading late, if that one
+  // is in order and arrives within the wait.
+  claim if @ledger.published != old @ledger.published and @ledger.published is some(last) {
+    every progress in @pace.checkpoints {
+      last <= progress.reached or last <= now.wall - @pace.timing.wait
+    }
+  }
+
+  horizon = @pace.horizon(now)
+  if @ledger.held.peek() is some(first) and first.time() <= horizon { @record(:publish(horizon)) }
+}
+
+pub fn Merger.take_batch(edit self) -> Batch { replace(edit @batch, Batch {}) }
+
+fn Merger.handle(edit self, checkpoint: Size, message: Message, now: Now) {
+  claim @ledger.published == old @ledger.published
+
+  // A checkpoint is only taken to have reached a time that it has sent itself.
+  claim every i, progress in @pace.checkpoints {
+    progress.reached == (old @pace).checkpoints[i].reached
+      or (i == checkpoint
+        and message is :reading(Reading { time, .. }) | :heartbeat(time)
+        and progress.reached == time)
+  }
+
+  // A time from a wrong clock has no say in when anything is published.
+  claim if message is :reading(Reading { time, .. }) | :heartbeat(time) {
+    if time - now.wall > @pace.timing.max_ahead or now.wall - time > @pace.timing.max_age {
+      identical(@pace, old @pace) and identical(@ledger.held, old @ledger.held)
+    }
+  }
+
+  name = copy @checkpoints[checkpoint].name
+  match message {
+    :reading(reading) => {
+      if @is_usable(reading.time, now) {
+        @pace.hear(checkpoint, reading.time, now)
+        @pace.start_wait(reading.time, now)
+      }
+
+      arrival = Arrival { checkpoint: name, reading, received: now.wall }
+      @record(:reading(arrival, @pace.timing.clock_fault(reading.time, now.wall)))
+    }
+    :heartbeat(time) => if @is_usable(time, now) { @pace.hear(checkpoint, time, now) }
+    :scrap(scrap) => @record(:scrap(ReceivedScrap { checkpoint: name, scrap, received: now.wall }))
+  }
+}
+
+// A checkpoint that sends only what the feed can't use counts as quiet. Otherwise a slow clock
+// would delay every reading for the rest of the race.
+fn Merger.is_usable(self, time: Moment, now: Now) -> Bool {
+  @pace.timing.clock_fault(time, now.wall) is none and not @ledger.has_moved_past(time)
+}
+
+fn Merger.record(edit self, take event: Event) {
+  event.apply(edit @ledger, edit @batch.output)
+  @batch.events.push(event)
+}

@@ -1,0 +1,118 @@
+import ./helpers { at, now_at, timing }
+
+const start = 0
+const half = 1
+const finish = 2
+
+fn three_checkpoints() -> Merger {
+  Merger.new(["start", "half", "finish"], timing, Ledger.new(), now_at(0))
+}
+
+fn Merger.send(edit self, checkpoint: Size, bib: Int, time: Int, now: Int) {
+  @receive(checkpoint, "{at(time)} {bib}\n", now_at(now))
+}
+
+// Advances to that time, and returns the bibs that are in the feed so far.
+fn Merger.feed_at(edit self, now: Int) -> List<Int> {
+  @advance(now_at(now))
+  @batch.output.feed.map(entry => entry.arrival.reading.bib)
+}
+
+fn Merger.late(self) -> List<Text> {
+  @batch.output.late.map(late => "{late.entry.arrival.reading.bib} {late.reason.name}")
+}
+
+test "readings are merged once every checkpoint has passed them" {
+  var merger = three_checkpoints()
+  merger.send(start, bib: 1, time: 3, now: 4)
+  merger.send(half, bib: 2, time: 2, now: 4)
+  expect merger.feed_at(4) == []
+  merger.receive(finish, "{at(4)}\n", now_at(4))
+  expect merger.feed_at(4) == [2]
+  merger.send(half, bib: 3, time: 5, now: 5)
+  expect merger.feed_at(5) == [2, 1]
+}
+
+test "the feed moves on without a quiet checkpoint, whose backlog is then partly late" {
+  var merger = three_checkpoints()
+  merger.send(start, bib: 1, time: 5, now: 5)
+  expect merger.feed_at(14) == [] and merger.feed_at(15) == [1]
+  merger.send(half, bib: 2, time: 4, now: 60)
+  merger.send(half, bib: 3, time: 6, now: 60)
+  expect merger.feed_at(70) == [1, 3] and merger.late() == ["2 too_late"]
+}
+
+test "a wildly wrong clock makes only its own readings late, even if it's first to speak" {
+  var merger = three_checkpoints()
+  merger.send(half, bib: 1, time: 3600, now: 0)
+  merger.send(half, bib: 2, time: -1_803_891_600, now: 0)
+  expect merger.feed_at(100) == []
+  merger.send(start, bib: 3, time: 100, now: 101)
+  merger.send(half, bib: 4, time: 102, now: 102)  // Its clock has been set.
+  expect merger.feed_at(112) == [3, 4] and merger.late() == ["1 clock_ahead", "2 clock_behind"]
+}
+
+test "a slow clock delays the feed once, and then counts as quiet" {
+  var merger = three_checkpoints()
+  for now in 0..100 {
+    merger.send(start, bib: now, time: now, now)
+    merger.send(half, bib: 1000, time: now - 600, now)
+    newest = merger.feed_at(now).filter(bib => bib < 1000).last()
+    if now < 30 { expect newest is none }
+    if now >= 40 { expect newest == now - 10 }
+  }
+}
+
+test "readings that were held at a restart wait again, and are then published" {
+  var before = three_checkpoints()
+  before.send(start, bib: 1, time: 5, now: 5)
+  var merger = Merger.new(["start", "half"], timing, before.ledger, now_at(500))
+  expect merger.feed_at(509) == [] and merger.feed_at(510) == [1]
+}
+
+test "each checkpoint has its own unfinished line" {
+  var merger = three_checkpoints()
+  merger.receive(start, "{at(1)} 10", now_at(1))
+  merger.receive(half, "{at(1)} 20", now_at(1))
+  merger.hang_up(half, now_at(1))
+  merger.receive(start, "42\n", now_at(1))
+  expect merger.feed_at(20) == [1042]
+  expect merger.batch.output.scraps.map(scrap => scrap.checkpoint) == ["half"]
+}
+
+type Pause = Int where 0 <= it <= 12
+type Delay = Int where 0 <= it <= 10
+type ClockError = Int where -5000 <= it <= 5000
+
+type Step =
+  | pause(Pause)
+  | honest(is_start: Bool, Delay)
+  | wild(ClockError, is_heartbeat: Bool)
+  | slightly_fast(Pause)
+
+test "whatever one clock says, the others' prompt readings are published in good time" (
+  steps: List<Step>,
+) {
+  var merger = three_checkpoints(), now = 0, latest = [0, 0], sent = List<(Int, Int)>()
+  for bib, step in steps {
+    match step {
+      :pause(seconds) => now += seconds
+      :honest(is_start, delay) => {
+        checkpoint = if is_start { start } else { half }
+        latest[checkpoint] = max(latest[checkpoint], now - delay)
+        merger.send(checkpoint, bib, time: latest[checkpoint], now)
+        sent.push((bib, now))
+      }
+      :wild(error, true) => merger.receive(finish, "{at(now + error)}\n", now_at(now))
+      :wild(error, false) => merger.send(finish, bib, time: now + error, now)
+      :slightly_fast(error) => merger.send(finish, bib, time: now + error, now)
+    }
+
+    feed = merger.feed_at(now)
+    expect merger.batch.output.late.all(late => late.entry.arrival.checkpoint == "finish")
+    expect sent.all(((sent_bib, arrived)) => feed.has(sent_bib) or now < arrived + 30)
+  }
+
+  feed = merger.feed_at(now + 30)
+  expect sent.all(((bib, _)) => feed.has(bib))
+}
