@@ -1,0 +1,92 @@
+// A race's folder. The journal is the only record, and the other files are derived from it: a line
+// is written once its event is synced, and whatever a crash left out is put back from the journal.
+import io
+import ./events { Output, OutputFile }
+import ./journal
+import ./ledger { Ledger }
+import ./merger { Batch }
+
+pub type Race { journal: io.Appender, files: List<DerivedFile> }
+
+pub data InUse { folder: Text }
+
+pub InUse is Shown {
+  fn text(self) -> LogLine { "another merger is using {@folder}" }
+}
+
+// No crash causes this. The journal has been replaced or has lost its end, or the file was edited.
+pub data NotJournaled { file: Text }
+
+pub NotJournaled is Shown {
+  fn text(self) -> LogLine {
+    "{@file} has lines that aren't in the journal. Move it away to have it rebuilt"
+  }
+}
+
+// Creates or recovers the race, and keeps other mergers out until it's dropped.
+pub fn Race.open(folder: Path) -> (Race, Ledger) {
+  io.make_folders(folder)
+  var log = io.open_appender("{folder}/journal", wait: 0s) catch io.Error { reason: :busy, .. } {
+    fail InUse { folder: folder.display() }
+  }
+
+  // The last run may have been killed before it synced, and its events are about to be shown.
+  log.sync()
+
+  var files = OutputFile.all.map(kind => DerivedFile.open(folder, kind)), ledger = Ledger.new()
+  end = journal.replay(log.file, batch => {
+    var output = Output {}
+    for event in batch { event.apply(edit ledger, edit output) }
+    for edit file in files { file.restore(output) }
+  })
+
+  for file in files { file.check_end() }
+  log.cut_to(end)
+  (Race { journal: log, files }, ledger)
+}
+
+// After a failure, drop the Race and open it again.
+pub fn Race.commit(edit self, take batch: Batch) {
+  // Nobody sees a line that a crash could take back.
+  claim before DerivedFile.add(_, _) { journal.append returned _ }
+
+  Batch { events, output } = take batch
+  if events.is_empty() { return }
+  journal.append(edit @journal, events)
+  for edit file in @files { file.add(output) }
+}
+
+// Makes the derived files durable, so that they can be used without another run.
+pub fn Race.close(take self) {
+  for derived in @files { derived.file.sync() }
+}
+
+// `end` is how much of the file is known to match the journal.
+type DerivedFile { kind: OutputFile, file: io.File, end: Size = 0 }
+
+fn DerivedFile.open(folder: Path, kind: OutputFile) -> DerivedFile {
+  DerivedFile { kind, file: io.open_to_write("{folder}/{kind.name}") }
+}
+
+fn DerivedFile.add(edit self, output: Output) { @write(output.text(@kind)) }
+
+// Like `add`, for lines that may already be there. A torn line is completed in place and never cut
+// off, so that someone who is following the file sees each byte once.
+fn DerivedFile.restore(edit self, output: Output) {
+  lines = output.text(@kind)
+  if @file.read_exact(@end, lines.size) is some(found) and found == lines.bytes {
+    @end += lines.size
+  } else {
+    @write(lines)
+  }
+}
+
+fn DerivedFile.write(edit self, lines: Str) {
+  if lines.is_empty() { return }
+  @file.write_at(@end, lines)
+  @end += lines.size
+}
+
+fn DerivedFile.check_end(self) {
+  if @file.size() > @end { fail NotJournaled { file: @file.name } }
+}

@@ -1,0 +1,79 @@
+import system { FakeDisk, FakeLog }
+import ./events { Event }
+import ./helpers { at, reading_event }
+
+with Fs, Disk, FileInfo, FileControl = FakeDisk.new(), Log = FakeLog.new()
+
+// Opens the race, and commits each event as a batch of its own.
+fn record(history: [Event]) {
+  var (race, ledger) = Race.open("race")
+  for event in history {
+    var output = Output {}
+    event.apply(edit ledger, edit output)
+    race.commit(Batch { events: [event], output })
+  }
+}
+
+// Reading 1 is published, 3 is late and 2 is still held.
+fn morning() -> List<Event> {
+  [
+    reading_event("start", bib: 1, second: 5),
+    reading_event("start", bib: 2, second: 9),
+    :publish(at(5)),
+    reading_event("half", bib: 3, second: 4),
+  ]
+}
+
+fn contents(name: Str) -> Text { io.read_text("race/{name}") }
+
+fn numbers(name: Str) -> List<Int> {
+  contents(name).lines().map(line => {
+    line.words().get(3)?.trim_prefix("#").to_int() else panic("a line has a number")
+  })
+}
+
+test "a second run carries on where the first stopped" {
+  record(morning())
+  record([reading_event("half", bib: 4, second: 3), :publish(at(9))])
+  expect numbers("feed") == [1, 2] and numbers("late") == [3, 4]
+}
+
+test "a feed that's torn, garbled or missing is put back" {
+  record(morning() + [:publish(at(9))])
+  whole = contents("feed")
+  for size in 0..whole.size {
+    Fs.files["race/feed"] = whole.bytes[..size] + List.filled(size % 2, u8(0))
+    record([])
+    expect contents("feed") == whole
+  }
+
+  io.remove("race/feed")
+  record([])
+  expect contents("feed") == whole
+}
+
+test "a journal that has lost what the feed shows is refused, and nothing is cut" {
+  record(morning() + [:publish(at(9))])
+  _ = Fs.files["race/journal"].pop()
+  before = copy Fs.files
+  expect record([]) fails NotJournaled { .. }
+  expect Fs.files == before
+}
+
+test "a second merger is kept out" {
+  _first = Race.open("race")
+  expect record([]) fails InUse { .. }
+}
+
+test "whenever the power fails, each journaled reading comes out once, and no line is taken back" {
+  Disk.power_loss_after = each(0..30)
+  record(morning()) catch _ {}
+  seen = Fs.files.get("race/feed") else []
+  shown = copy seen
+  Disk.restart(each(0..8))
+
+  record([:publish(at(100))])
+  (_, ledger) = Race.open("race")
+  expect (numbers("feed") + numbers("late")).sorted() == List.filled_by(ledger.count, i => i + 1)
+  expect contents("feed").starts_with(shown)
+}
