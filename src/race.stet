@@ -57,8 +57,8 @@ pub fn Race.commit(edit self, take batch: Batch) {
 }
 
 // Makes the derived files durable, so that they can be used without another run.
-pub fn Race.close(take self) {
-  for derived in @files { derived.file.sync() }
+pub fn Race.sync_files(self) {
+  for file in @files { file.sync() }
 }
 
 // `end` is how much of the file is known to match the journal.
@@ -85,6 +85,15 @@ fn DerivedFile.write(edit self, lines: Str) {
   if lines.is_empty() { return }
   @file.write_at(@end, lines)
   @end += lines.size
+}
+
+// After a failed sync the lines still read back, and the next run would take them for saved. So
+// the file is emptied, for that run to rebuild.
+fn DerivedFile.sync(self) {
+  @file.sync() catch e {
+    _ = Disk.truncate_and_reopen(@file.handle, 0)
+    fail e
+  }
 }
 
 fn DerivedFile.check_end(self) {

@@ -1,0 +1,72 @@
+// A running merger. Each round reads a share of every pipe, publishes what's due, and commits.
+import tasks
+import ./merger { Merger }
+import ./pace { Now }
+import ./race { Race }
+
+pub type Input = bytes(List<u8>) | nothing | hung_up
+
+// The checkpoints' pipes, by their positions in the course.
+pub trait Inputs {
+  count(self) -> Size
+
+  // Returns when a pipe may have input, or after `limit`.
+  wait(edit self, limit: Duration)
+
+  // Never waits.
+  read(edit self, checkpoint: Size, max_bytes: Size) -> Input
+}
+
+// The most that's read from one pipe before every other has had its turn.
+const share_bytes = 64 << 10
+
+// How often the waits are checked while nothing arrives.
+const tick = 100ms
+
+// Enough to empty a pipe of 1 MB, the most that Linux gives a user, twice over. A flood never
+// runs dry, so there has to be a limit.
+const max_closing_rounds = 32
+
+pub fn now() -> Now { Now { wall: Clock.now(), steady: Clock.monotonic() } }
+
+// Runs until the task is canceled. Readings that are still held then stay in the journal, since
+// publishing them early could make others late after a restart.
+pub fn run(edit race: Race, edit merger: Merger, edit inputs: any Inputs) {
+  while not tasks.is_canceled() {
+    inputs.wait(tick)
+    _ = play_round(edit race, edit merger, edit inputs)
+  }
+
+  tasks.uncanceled(forever, () => {
+    // What's still in a pipe would be lost when it's closed.
+    for _ in 0..max_closing_rounds {
+      if not play_round(edit race, edit merger, edit inputs) { break }
+    }
+
+    for checkpoint in 0..inputs.count() { merger.hang_up(checkpoint, now()) }
+    race.commit(merger.take_batch())
+    race.sync_files()
+  })
+}
+
+// Returns true if any pipe had input.
+fn play_round(edit race: Race, edit merger: Merger, edit inputs: any Inputs) -> Bool {
+  // The time is taken before the reads, so whatever had arrived by then gets its turn before the
+  // feed moves on.
+  started = now()
+  var had_input = false
+  for checkpoint in 0..inputs.count() {
+    match inputs.read(checkpoint, share_bytes) {
+      :bytes(bytes) => {
+        merger.receive(checkpoint, bytes, now())
+        had_input = true
+      }
+      :hung_up => merger.hang_up(checkpoint, now())
+      :nothing => {}
+    }
+  }
+
+  merger.advance(started)
+  race.commit(merger.take_batch())
+  had_input
+}

@@ -1,0 +1,107 @@
+// These tests run the real loop and files on a simulated machine, with scripted pipes.
+import server/scenarios { read_file, run_command }
+import ./helpers { timing }
+import ./pace { Timing }
+
+// Each pipe gives its inputs in turn, one for each read. A flood repeats them forever.
+data ScriptedPipe { inputs: List<Input>, is_flood: Bool = false, reads: Size = 0 }
+data ScriptedPipes { pipes: List<ScriptedPipe> }
+
+ScriptedPipes is Inputs {
+  fn count(self) -> Size { @pipes.size }
+  fn wait(edit self, limit: Duration) { _ = tasks.sleep(limit) }
+
+  fn read(edit self, checkpoint: Size, _max_bytes: Size) -> Input {
+    edit pipe = @pipes[checkpoint]
+    turn = if pipe.is_flood { pipe.reads % pipe.inputs.size } else { pipe.reads }
+    pipe.reads += 1
+    pipe.inputs.get(turn) else :nothing
+  }
+}
+
+fn text(text: Str) -> Input { :bytes(text.bytes) }
+fn reading(bib: Int, age: Duration) -> Input { text("{Clock.now() - age} {bib}\n") }
+
+// Runs a merger for that long, and returns its exit code.
+fn merge(take start: ScriptedPipe, take finish: ScriptedPipe, lasts: Duration) -> u8 {
+  {
+    var (race, ledger) = Race.open("race")
+    var merger = Merger.new(["start", "finish"], Timing { ..timing, wait: 200ms }, ledger, now())
+    var pipes = ScriptedPipes { pipes: [start, finish] }
+    tasks.limit_waits(lasts, () => run(edit race, edit merger, edit pipes))
+    0
+  } catch _ {
+    1
+  }
+}
+
+fn scripted_main() -> u8 {
+  silent = ScriptedPipe { inputs: [] }
+  match Env.args()[0].text() {
+    "busy" => merge(
+      ScriptedPipe { inputs: [reading(1, 3s), reading(2, 1s), text("2027"), :hung_up] },
+      ScriptedPipe { inputs: [reading(3, 2s), :nothing, reading(4, 9s), reading(5, -1h)] },
+      lasts: 700ms,
+    )
+    "flood" => merge(
+      ScriptedPipe { inputs: [reading(1, 0s)], is_flood: true },
+      ScriptedPipe { inputs: [reading(2, 0s)] },
+      lasts: 1s,
+    )
+    "stop" => merge(
+      ScriptedPipe { inputs: [reading(1, 0s), reading(2, 0s), reading(3, 0s), text("2027")] },
+      silent,
+      lasts: 1ms,
+    )
+    else => merge(silent, silent, lasts: 1s)
+  }
+}
+
+fn with_machine(scene: fn()) { scenarios.run(scripted_main, autostart: false, scene) }
+
+// Returns one word from each line of one of the race's files.
+fn column(file: Str, index: Int) -> List<Text> {
+  contents = read_file("race/{file}") else ""
+  contents.lines().map(line => copy (line.words().get(index) else panic("the line is short")))
+}
+
+test "readings go from the pipes to the files" with scenarios {
+  with_machine(() => {
+    expect run_command("busy").exit_code == 0
+    expect column("feed", 2) == ["1", "3", "2"]
+    expect column("late", 4) == ["too_late", "clock_ahead"]
+    expect column("scraps", 2) == ["cut_off"]
+  })
+}
+
+test "a flood doesn't keep the others from being read, or the merger from stopping" with scenarios {
+  with_machine(() => {
+    expect run_command("flood").exit_code == 0
+    expect column("feed", 2)[..2] == ["1", "2"]
+  })
+}
+
+test "a stop empties the pipes, and the next run publishes what was held" with scenarios {
+  with_machine(() => {
+    expect run_command("stop").exit_code == 0
+    expect column("feed", 2) == [] and column("scraps", 2) == ["cut_off"]
+    expect run_command("idle").exit_code == 0
+    expect column("feed", 2) == ["1", "2", "3"]
+  })
+}
+
+test "whatever fails, no reading is repeated or skipped, and no line is taken back" with scenarios {
+  with_machine(() => {
+    _ = simulate(() => run_command("busy"))
+    shown = read_file("race/feed") else ""
+
+    // The last of these readings has the highest number, so none before it can go unnoticed.
+    expect run_command("stop").exit_code == 0
+    expect run_command("idle").exit_code == 0
+    expect column("feed", 2).last_items(3) == ["1", "2", "3"]
+    numbers = (column("feed", 3) + column("late", 3)).sorted()
+    expect numbers == List.filled_by(numbers.size, i => "#{i + 1}")
+    expect column("feed", 0).is_sorted()
+    expect (read_file("race/feed") else "").starts_with(shown.cut('\0').0)
+  })
+}
