@@ -4,18 +4,25 @@ import ./ledger { Arrival, Entry, Late, LateReason, Ledger }
 import ./lines { Scrap }
 
 pub type Event =
+  | course(List<Text>)  // A run has begun, with these checkpoints.
   | reading(Arrival, refusal: LateReason?)
   | scrap(ReceivedScrap)
   | publish(through: Moment)
 
 pub data ReceivedScrap { checkpoint: Text, scrap: Scrap, received: Moment }
 
-// What some events add to the race's files.
-pub data Output { feed: List<Entry> = [], late: List<Late> = [], scraps: List<ReceivedScrap> = [] }
+// What some events add to the race's files and its results.
+pub data Output {
+  courses: List<List<Text>> = [],
+  feed: List<Entry> = [],
+  late: List<Late> = [],
+  scraps: List<ReceivedScrap> = [],
+}
 
 // Both a running merger and a replay change the ledger only through here.
 pub fn Event.apply(self, edit ledger: Ledger, edit output: Output) {
   match self {
+    :course(names) => output.courses.push(names)
     :reading(arrival, refusal) => if ledger.admit(arrival, refusal) is some(late) {
       output.late.push(late)
     }

@@ -21,7 +21,9 @@ pub fn Merger.new(names: [Text], timing: Timing, take ledger: Ledger, now: Now) 
   var pace = Pace.new(timing, names.size, now)
   for entry in ledger.held.unordered() { pace.start_wait(entry.time(), now) }
   checkpoints = names.map(name => Checkpoint { name, splitter: Splitter.new() })
-  Merger { ledger, pace, checkpoints }
+  var merger = Merger { ledger, pace, checkpoints }
+  merger.record(:course(names))
+  merger
 }
 
 pub fn Merger.receive(edit self, checkpoint: Size, bytes: [u8], now: Now) {

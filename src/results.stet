@@ -1,0 +1,91 @@
+// The final results, from the feed and the late readings together.
+import ./events { Output }
+import ./ledger { Entry, LateReason }
+import ./lines { Bib }
+
+// A runner seen at a checkpoint. If its clock was wrong, `time` is when the reading was received,
+// which is never before the runner really passed.
+data Sighting { checkpoint: Text, time: Moment, late: LateReason? }
+
+fn Sighting.is_estimate(self) -> Bool { @late is some(:clock_ahead | :clock_behind) }
+
+pub type Results { course: List<Text> = [], runners: Map<Bib, List<Sighting>> = Map() }
+
+pub fn Results.new() -> Results { Results {} }
+
+pub fn Results.add(edit self, output: Output) {
+  for names in output.courses { @course = merge_courses(@course, names) }
+  for entry in output.feed { @add_entry(entry, none) }
+  for late in output.late { @add_entry(late.entry, late.reason) }
+}
+
+fn Results.add_entry(edit self, entry: Entry, late: LateReason?) {
+  var sighting = Sighting { checkpoint: entry.arrival.checkpoint, time: entry.time(), late }
+  if sighting.is_estimate() { sighting.time = entry.arrival.received }
+  @runners.get_or_insert(entry.arrival.reading.bib, []).push(sighting)
+}
+
+// The latest run gives the order. A checkpoint that it left out stays after the one that it
+// followed, so that a run to upload one reader's backlog doesn't move the finish.
+fn merge_courses(known: [Text], latest: [Text]) -> List<Text> {
+  var course = copy latest, position: Size = 0
+  for name in known {
+    if not course.has(name) { course.insert(position, name) }
+    position = (course.find(name) else panic("it was just added")) + 1
+  }
+
+  course
+}
+
+// `times` has one item for each checkpoint of the course.
+data Row { bib: Bib, times: List<Moment?> = [], notes: List<Text> = [] }
+
+fn Row.finish(self) -> Moment? { try @times.last() }
+
+fn Row.of(bib: Bib, sightings: [Sighting], course: [Text]) -> Row {
+  var row = Row { bib }, previous: Moment? = none
+  for name in course {
+    here = sightings.filter(sighting => sighting.checkpoint == name)
+
+    // A runner who warms up across the finish line hasn't finished.
+    in_order = here.filter(sighting => sighting.time >= (previous else sighting.time))
+    best = in_order.min_by(
+      sighting => (sighting.is_estimate(), sighting.time, sighting.late is not none)
+    )
+    row.times.push(best?.time)
+    if best is some(chosen) {
+      if not chosen.is_estimate() { previous = chosen.time }
+      if chosen.late is some(reason) { row.notes.push("{name} {reason.name}") }
+    } else if here.max_by(sighting => sighting.time) is some(last) {
+      row.notes.push("{name} out_of_order {last.time}")
+    }
+  }
+
+  row
+}
+
+// Returns a row for each runner: the finishers in the order that they finished, and then the rest.
+pub fn Results.csv(self) -> Text {
+  var rows = @runners.map((bib, sightings) => Row.of(bib, sightings, @course))
+  rows.sort_by(row => (row.finish() is none, row.finish() else Moment.epoch(), row.bib))
+
+  header: List<Text> = ["place", "bib", "elapsed"]
+  var csv = "{(header + @course).join(",")},notes\n", place = 1
+  for index, row in rows {
+    if index > 0 and row.finish() != rows[index - 1].finish() { place = index + 1 }
+    shown_place = if row.finish() is none { "" } else { "{place}" }
+    times = row.times.map(time => time.map(moment => "{moment}") else "")
+    csv.add("{shown_place},{row.bib},{row.elapsed()},{times.join(",")},{row.notes.join("; ")}\n")
+  }
+
+  csv
+}
+
+// The time from the first checkpoint to the last, or nothing if either is missing.
+fn Row.elapsed(self) -> Text {
+  [some(start), .., some(finish)] = @times else return ""
+  if finish < start { return "" }  // Only an estimated start can be this late.
+  ms = (finish - start).ms()
+  seconds = ms / 1000
+  "{seconds / 3600}:{(seconds / 60 % 60).zero_pad(2)}:{(seconds % 60).zero_pad(2)}.{(ms % 1000).zero_pad(3)}"
+}
