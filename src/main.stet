@@ -1,9 +1,11 @@
 // marathon run RACE PIPE...
+// marathon finish RACE
 //
 // Merges the readings from the checkpoints' named pipes into one feed, in the folder RACE.
 import cli
 import io
 import sockets
+import ./finish
 import ./merger { Merger }
 import ./pace { Span, Timing }
 import ./pipes { Pipes }
@@ -13,6 +15,7 @@ import ./session
 // Merges the readings from a race's checkpoints into one feed, in time order.
 type Command =
   | run(race: cli.File, pipes: PipeFiles, Run)  // read the pipes, in course order, until stopped
+  | finish(race: cli.File)  // publish what's still held, and save RACE/results.csv
 
 Command is cli.Cli
 
@@ -59,9 +62,9 @@ fn merge(folder: Path, paths: [Path], names: [Text], timing: Timing) {
   var (race, ledger) = Race.open(folder)
   var inputs = Pipes.open(paths)
   var merger = Merger.new(names, timing, ledger, session.now())
-  Log.line("marathon: reading {names.size} pipes, with {merger.ledger.count} readings journaled")
+  Log.line("marathon: started. Readings journaled so far: {merger.ledger.count}")
   session.run(edit race, edit merger, edit inputs)
-  Log.line("marathon: stopped, with {merger.ledger.held.size} readings still held")
+  Log.line("marathon: stopped. Readings held for the next run or finish: {merger.ledger.held.size}")
 }
 
 fn run(folder: Path, paths: [Path], options: Run) -> u8 {
@@ -78,9 +81,16 @@ fn run(folder: Path, paths: [Path], options: Run) -> u8 {
   exit_code
 }
 
+fn finish_race(folder: Path) -> u8 {
+  summary = finish.finish(folder) catch e { return io.report(1, "marathon: {e}") }
+  Console.print("in the feed: {summary.in_feed}, late: {summary.late}, scraps: {summary.scraps}")
+  0
+}
+
 fn main() -> u8 {
   command = cli.read<Command>("marathon") catch e { return cli.report(e) }
   match command {
     :run(race, files, options) => run(race.path(), files.map(file => file.path()), options)
+    :finish(race) => finish_race(race.path())
   }
 }

@@ -19,6 +19,10 @@ test "a bad command line is refused" with scenarios {
   })
 }
 
+test "a race that was never run can't be finished" with scenarios {
+  with_tool(() => { expect is_refused("finish race", 1, "no such file") })
+}
+
 test "an ordinary file isn't taken for a pipe" with scenarios {
   with_tool(() => {
     expect is_refused("run race notes", 1, `"notes" isn't a named pipe`)

@@ -26,6 +26,16 @@ pub NotJournaled is Shown {
 // Creates or recovers the race, and keeps other mergers out until it's dropped.
 pub fn Race.open(folder: Path) -> (Race, Ledger) {
   io.make_folders(folder)
+  Race.recover(folder, _ => {})
+}
+
+// Like `open`, for a race that has been run. It passes the race's output so far to `observe`.
+pub fn Race.open_existing(folder: Path, observe: fn(Output)) -> (Race, Ledger) {
+  if not io.exists("{folder}/journal") { fail io.error("{folder}/journal", :missing) }
+  Race.recover(folder, observe)
+}
+
+fn Race.recover(folder: Path, observe: fn(Output)) -> (Race, Ledger) {
   var log = io.open_appender("{folder}/journal", wait: 0s) catch io.Error { reason: :busy, .. } {
     fail InUse { folder: folder.display() }
   }
@@ -38,6 +48,7 @@ pub fn Race.open(folder: Path) -> (Race, Ledger) {
     var output = Output {}
     for event in batch { event.apply(edit ledger, edit output) }
     for edit file in files { file.restore(output) }
+    observe(output)
   })
 
   for file in files { file.check_end() }

@@ -19,7 +19,7 @@ start_merger() {
   "$PROGRAM" run race "$@" 2>> log &
   merger=$!
   trap 'kill -KILL $merger 2> /dev/null || true' EXIT
-  wait_for grep -q 'reading .* pipes' log
+  wait_for grep -q 'marathon: started' log
 }
 
 stop_merger() {

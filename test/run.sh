@@ -43,13 +43,22 @@ if "$PROGRAM" run race start 2> second; then echo "a second merger started"; exi
 grep -q 'another merger' second
 
 stop_merger
-grep -q '1 readings* still held' log
+grep -q 'held for the next run or finish: 1$' log
 
 # The next run moves on without the quiet finish.
 rm finish
 start_merger start finish --wait 200ms
 wait_for has_bibs feed '1 2 3 4 7'
 stop_merger
+
+# Finishing publishes what's still held, and folds the late readings in.
+start_merger start finish --wait 1h
+echo "$(stamp) 1" > finish
+if "$PROGRAM" finish race 2> second; then echo "a running race was finished"; exit 1; fi
+stop_merger
+test "$("$PROGRAM" finish race)" = 'in the feed: 6, late: 2, scraps: 1'
+has_bibs feed '1 2 3 4 7 1'
+test "$(cut -d , -f 1,2 race/results.csv | paste -s -d ' ')" = 'place,bib 1,5 2,2 3,4 4,6 5,1 ,3 ,7'
 
 ln -s start alias
 if "$PROGRAM" run race start alias 2> second; then echo "one pipe was read twice"; exit 1; fi
