@@ -80,6 +80,20 @@ test "each checkpoint has its own unfinished line" {
   expect merger.batch.output.scraps.map(scrap => scrap.checkpoint) == ["half"]
 }
 
+test "a checkpoint with too many held readings waits alone, and isn't taken for quiet" {
+  var merger = three_checkpoints()
+  merger.max_held = 2
+  merger.send(start, bib: 1, time: 1, now: 5)
+  expect merger.wanted() == [start, half, finish]
+  merger.send(start, bib: 2, time: 2, now: 5)
+  merger.send(half, bib: 4, time: 5, now: 5)
+  expect merger.wanted() == [half, finish]
+
+  expect merger.feed_at(15) == [1, 2] and merger.wanted() == [start, half, finish]
+  merger.send(start, bib: 3, time: 3, now: 15)  // The rest of its backlog is still in time.
+  expect merger.feed_at(25) == [1, 2, 3, 4]
+}
+
 type Pause = Int where 0 <= it <= 12
 type Delay = Int where 0 <= it <= 10
 type ClockError = Int where -5000 <= it <= 5000

@@ -49,13 +49,13 @@ pub fn Pipes.open(paths: [Path]) -> Pipes {
 pub Pipes is Inputs {
   fn count(self) -> Size { @pipes.size }
 
-  fn wait(edit self, limit: Duration) {
+  fn wait(edit self, checkpoints: [Size], limit: Duration) {
     if Clock.monotonic() >= @next_check {
       @next_check = Clock.monotonic() + check_interval
       for edit pipe in @pipes { pipe.follow_name() }
     }
 
-    streams = @pipes.filter_map(pipe => pipe.reader?.stream.id())
+    streams = checkpoints.filter_map(checkpoint => @pipes[checkpoint].reader?.stream.id())
     if streams.is_empty() {
       _ = tasks.sleep(limit)
     } else {

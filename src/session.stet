@@ -10,8 +10,8 @@ pub type Input = bytes(List<u8>) | nothing | hung_up
 pub trait Inputs {
   count(self) -> Size
 
-  // Returns when a pipe may have input, or after `limit`.
-  wait(edit self, limit: Duration)
+  // Returns when one of these pipes may have input, or after `limit`.
+  wait(edit self, checkpoints: [Size], limit: Duration)
 
   // Never waits.
   read(edit self, checkpoint: Size, max_bytes: Size) -> Input
@@ -33,29 +33,36 @@ pub fn now() -> Now { Now { wall: Clock.now(), steady: Clock.monotonic() } }
 // publishing them early could make others late after a restart.
 pub fn run(edit race: Race, edit merger: Merger, edit inputs: any Inputs) {
   while not tasks.is_canceled() {
-    inputs.wait(tick)
-    _ = play_round(edit race, edit merger, edit inputs)
+    wanted = merger.wanted()
+    inputs.wait(wanted, tick)
+    _ = play_round(edit race, edit merger, edit inputs, wanted)
   }
 
   tasks.uncanceled(forever, () => {
     // What's still in a pipe would be lost when it's closed.
+    all = List.filled_by(inputs.count(), checkpoint => Size(checkpoint))
     for _ in 0..max_closing_rounds {
-      if not play_round(edit race, edit merger, edit inputs) { break }
+      if not play_round(edit race, edit merger, edit inputs, all) { break }
     }
 
-    for checkpoint in 0..inputs.count() { merger.hang_up(checkpoint, now()) }
+    for checkpoint in all { merger.hang_up(checkpoint, now()) }
     race.commit(merger.take_batch())
     race.sync_files()
   })
 }
 
 // Returns true if any pipe had input.
-fn play_round(edit race: Race, edit merger: Merger, edit inputs: any Inputs) -> Bool {
+fn play_round(
+  edit race: Race,
+  edit merger: Merger,
+  edit inputs: any Inputs,
+  checkpoints: [Size],
+) -> Bool {
   // The time is taken before the reads, so whatever had arrived by then gets its turn before the
   // feed moves on.
   started = now()
   var had_input = false
-  for checkpoint in 0..inputs.count() {
+  for checkpoint in checkpoints {
     match inputs.read(checkpoint, share_bytes) {
       :bytes(bytes) => {
         merger.receive(checkpoint, bytes, now())

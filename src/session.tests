@@ -9,7 +9,7 @@ data ScriptedPipes { pipes: List<ScriptedPipe> }
 
 ScriptedPipes is Inputs {
   fn count(self) -> Size { @pipes.size }
-  fn wait(edit self, limit: Duration) { _ = tasks.sleep(limit) }
+  fn wait(edit self, _checkpoints: [Size], limit: Duration) { _ = tasks.sleep(limit) }
 
   fn read(edit self, checkpoint: Size, _max_bytes: Size) -> Input {
     edit pipe = @pipes[checkpoint]
