@@ -10,7 +10,7 @@ import ./merger { Merger }
 import ./pace { Span, Timing }
 import ./pipes { Pipes }
 import ./race { Race }
-import ./session
+import ./session { Session }
 
 // Merges the readings from a race's checkpoints into one feed, in time order.
 type Command =
@@ -59,12 +59,13 @@ fn checkpoint_names(paths: [Path]) -> List<Text> {
 
 fn merge(folder: Path, paths: [Path], names: [Text], timing: Timing) {
   // The race is locked first, so that a second merger never touches the pipes.
-  var (race, ledger) = Race.open(folder)
+  (race, ledger) = Race.open(folder)
   var inputs = Pipes.open(paths)
-  var merger = Merger.new(names, timing, ledger, session.now())
-  Log.line("marathon: started. Readings journaled so far: {merger.ledger.count}")
-  session.run(edit race, edit merger, edit inputs)
-  Log.line("marathon: stopped. Readings held for the next run or finish: {merger.ledger.held.size}")
+  Log.line("marathon: started. Readings journaled so far: {ledger.count}")
+  var running = Session.new(race, Merger.new(names, timing, ledger, session.now()))
+  running.run(edit inputs)
+  held = running.merger.ledger.held.size
+  Log.line("marathon: stopped. Readings held for the next run or finish: {held}")
 }
 
 fn run(folder: Path, paths: [Path], options: Run) -> u8 {

@@ -3,6 +3,7 @@ import tasks
 import ./merger { Merger }
 import ./pace { Now }
 import ./race { Race }
+import ./warnings { Warnings }
 
 pub type Input = bytes(List<u8>) | nothing | hung_up
 
@@ -29,35 +30,36 @@ const max_closing_rounds = 32
 
 pub fn now() -> Now { Now { wall: Clock.now(), steady: Clock.monotonic() } }
 
+pub type Session { race: Race, pub readonly merger: Merger, warnings: Warnings }
+
+pub fn Session.new(take race: Race, take merger: Merger) -> Session {
+  Session { race, merger, warnings: Warnings.new() }
+}
+
 // Runs until the task is canceled. Readings that are still held then stay in the journal, since
 // publishing them early could make others late after a restart.
-pub fn run(edit race: Race, edit merger: Merger, edit inputs: any Inputs) {
+pub fn Session.run(edit self, edit inputs: any Inputs) {
   while not tasks.is_canceled() {
-    wanted = merger.wanted()
+    wanted = @merger.wanted()
     inputs.wait(wanted, tick)
-    _ = play_round(edit race, edit merger, edit inputs, wanted)
+    _ = @play_round(edit inputs, wanted)
   }
 
   tasks.uncanceled(forever, () => {
     // What's still in a pipe would be lost when it's closed.
     all = List.filled_by(inputs.count(), checkpoint => Size(checkpoint))
     for _ in 0..max_closing_rounds {
-      if not play_round(edit race, edit merger, edit inputs, all) { break }
+      if not @play_round(edit inputs, all) { break }
     }
 
-    for checkpoint in all { merger.hang_up(checkpoint, now()) }
-    race.commit(merger.take_batch())
-    race.sync_files()
+    for checkpoint in all { @merger.hang_up(checkpoint, now()) }
+    @commit()
+    @race.sync_files()
   })
 }
 
 // Returns true if any pipe had input.
-fn play_round(
-  edit race: Race,
-  edit merger: Merger,
-  edit inputs: any Inputs,
-  checkpoints: [Size],
-) -> Bool {
+fn Session.play_round(edit self, edit inputs: any Inputs, checkpoints: [Size]) -> Bool {
   // The time is taken before the reads, so whatever had arrived by then gets its turn before the
   // feed moves on.
   started = now()
@@ -65,15 +67,21 @@ fn play_round(
   for checkpoint in checkpoints {
     match inputs.read(checkpoint, share_bytes) {
       :bytes(bytes) => {
-        merger.receive(checkpoint, bytes, now())
+        @merger.receive(checkpoint, bytes, now())
         had_input = true
       }
-      :hung_up => merger.hang_up(checkpoint, now())
+      :hung_up => @merger.hang_up(checkpoint, now())
       :nothing => {}
     }
   }
 
-  merger.advance(started)
-  race.commit(merger.take_batch())
+  @merger.advance(started)
+  @commit()
   had_input
+}
+
+fn Session.commit(edit self) {
+  batch = @merger.take_batch()
+  @warnings.log(batch.output, Clock.monotonic())
+  @race.commit(batch)
 }

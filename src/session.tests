@@ -25,10 +25,11 @@ fn reading(bib: Int, age: Duration) -> Input { text("{Clock.now() - age} {bib}\n
 // Runs a merger for that long, and returns its exit code.
 fn merge(take start: ScriptedPipe, take finish: ScriptedPipe, lasts: Duration) -> u8 {
   {
-    var (race, ledger) = Race.open("race")
-    var merger = Merger.new(["start", "finish"], Timing { ..timing, wait: 200ms }, ledger, now())
+    (race, ledger) = Race.open("race")
+    merger = Merger.new(["start", "finish"], Timing { ..timing, wait: 200ms }, ledger, now())
     var pipes = ScriptedPipes { pipes: [start, finish] }
-    tasks.limit_waits(lasts, () => run(edit race, edit merger, edit pipes))
+    var session = Session.new(race, merger)
+    tasks.limit_waits(lasts, () => session.run(edit pipes))
     0
   } catch _ {
     1

@@ -22,6 +22,7 @@ wait_for has_bibs feed '1 2 3'
 echo "$(stamp -250) 5" > finish
 echo "$(stamp 3600) 6" > finish
 wait_for has_bibs late '5 6'
+grep -q 'finish: its clock says' log
 
 # A reader replaces its pipe.
 mkfifo new

@@ -1,0 +1,40 @@
+// Tells the timekeeper about a checkpoint's trouble while there's still time to mend it.
+import ./events { Output }
+import ./ledger { Late }
+
+// A flood of bad lines mustn't become a flood of warnings.
+const repeat_after = 1m
+
+// When each checkpoint was last warned about, for each reason.
+pub type Warnings { last_given: Map<(Text, Text), MonotonicTime> = Map() }
+
+pub fn Warnings.new() -> Warnings { Warnings {} }
+
+pub fn Warnings.log(edit self, output: Output, now: MonotonicTime) {
+  for late in output.late {
+    name = late.entry.arrival.checkpoint
+    if @take_turn(name, late.reason.name, now) { Log.line("marathon: {name}: {explain(late)}") }
+  }
+
+  for line in output.scraps {
+    reason = line.scrap.reason.name
+    if @take_turn(line.checkpoint, reason, now) {
+      Log.line("marathon: {line.checkpoint}: a line went to the scraps file as {reason}")
+    }
+  }
+}
+
+fn Warnings.take_turn(edit self, checkpoint: Str, reason: Str, now: MonotonicTime) -> Bool {
+  key: (Text, Text) = (checkpoint, reason)
+  if @last_given.get(key) is some(last) and now - last < repeat_after { return false }
+  @last_given[key] = now
+  true
+}
+
+fn explain(late: Late) -> LogLine {
+  match late.reason {
+    :too_late => "a reading from {late.entry.time()} came too late for the feed"
+    :clock_ahead | :clock_behind =>
+      "its clock says {late.entry.time()}, and this machine's says {late.entry.arrival.received}"
+  }
+}
