@@ -1,53 +1,45 @@
 // The merger's rules, with no files or pipes: bytes and the time go in, and batches come out.
+import ./allowance { Allowance }
 import ./events { Event, Output, ReceivedScrap }
 import ./ledger { Arrival, Ledger }
 import ./lines { Message, Reading, Splitter }
 import ./pace { Now, Pace, Timing }
 
-// Several times the field of any marathon, so only a flood gets here. Its pipe then isn't read
-// until some are published, which makes its writer wait and keeps the merger's memory bounded.
-const usual_max_held = 250_000
-
 // Events for the journal, and the output that may be written once they're in it.
 pub data Batch { events: List<Event> = [], output: Output = Output {} }
 
-type Checkpoint { name: Text, splitter: Splitter }
+type Checkpoint { name: Text, splitter: Splitter, allowance: Allowance }
 
 pub type Merger {
   pub readonly ledger: Ledger,
   pub readonly pace: Pace,
   checkpoints: List<Checkpoint>,
-  held_counts: Map<Text, Int>,  // by the name of the checkpoint
-  max_held: Int = usual_max_held,
   batch: Batch = Batch {},
 }
 
 // `ledger` is what earlier runs left. The readings that it holds start their waits again.
 pub fn Merger.new(names: [Text], timing: Timing, take ledger: Ledger, now: Now) -> Merger {
-  var pace = Pace.new(timing, names.size, now), held_counts = Map<Text, Int>()
-  for entry in ledger.held.unordered() {
-    pace.start_wait(entry.time(), now)
-    held_counts.increment(entry.arrival.checkpoint)
-  }
+  var pace = Pace.new(timing, names.size, now)
+  for entry in ledger.held.unordered() { pace.start_wait(entry.time(), now) }
+  checkpoints = names.map(name => Checkpoint {
+    name,
+    splitter: Splitter.new(),
+    allowance: Allowance.new(now.steady),
+  })
 
-  checkpoints = names.map(name => Checkpoint { name, splitter: Splitter.new() })
-  var merger = Merger { ledger, pace, checkpoints, held_counts }
+  var merger = Merger { ledger, pace, checkpoints }
   merger.record(:course(names))
   merger
 }
 
 // Returns the checkpoints whose pipes should be read now.
-pub fn Merger.wanted(self) -> List<Size> {
+pub fn Merger.wanted(self, now: Now) -> List<Size> {
   var wanted = List<Size>()
-  for checkpoint in 0..@checkpoints.size {
-    if not @is_full(checkpoint) { wanted.push(checkpoint) }
+  for index, checkpoint in @checkpoints {
+    if not checkpoint.allowance.is_spent(now.steady) { wanted.push(index) }
   }
 
   wanted
-}
-
-fn Merger.is_full(self, checkpoint: Size) -> Bool {
-  (@held_counts.get(@checkpoints[checkpoint].name) else 0) >= @max_held
 }
 
 pub fn Merger.receive(edit self, checkpoint: Size, bytes: [u8], now: Now) {
@@ -70,16 +62,8 @@ pub fn Merger.advance(edit self, now: Now) {
     }
   }
 
-  for checkpoint in 0..@checkpoints.size {
-    if @is_full(checkpoint) { @pace.excuse(checkpoint, now) }
-  }
-
   horizon = @pace.horizon(now)
-  if @ledger.held.peek() is some(first) and first.time() <= horizon {
-    already_fed = @batch.output.feed.size
-    @record(:publish(horizon))
-    for entry in @batch.output.feed[already_fed..] { @held_counts[entry.arrival.checkpoint] -= 1 }
-  }
+  if @ledger.held.peek() is some(first) and first.time() <= horizon { @record(:publish(horizon)) }
 }
 
 pub fn Merger.take_batch(edit self) -> Batch { replace(edit @batch, Batch {}) }
@@ -102,13 +86,13 @@ fn Merger.handle(edit self, checkpoint: Size, message: Message, now: Now) {
     }
   }
 
+  @checkpoints[checkpoint].allowance.charge(message, now.steady)
   name = copy @checkpoints[checkpoint].name
   match message {
     :reading(reading) => {
       if @is_usable(reading.time, now) {
         @pace.hear(checkpoint, reading.time, now)
         @pace.start_wait(reading.time, now)
-        @held_counts.increment(name)
       }
 
       arrival = Arrival { checkpoint: name, reading, received: now.wall }

@@ -80,18 +80,16 @@ test "each checkpoint has its own unfinished line" {
   expect merger.batch.output.scraps.map(scrap => scrap.checkpoint) == ["half"]
 }
 
-test "a checkpoint with too many held readings waits alone, and isn't taken for quiet" {
+test "a checkpoint that has spent its allowance waits alone, and doesn't hold up the feed" {
   var merger = three_checkpoints()
-  merger.max_held = 2
-  merger.send(start, bib: 1, time: 1, now: 5)
-  expect merger.wanted() == [start, half, finish]
-  merger.send(start, bib: 2, time: 2, now: 5)
-  merger.send(half, bib: 4, time: 5, now: 5)
-  expect merger.wanted() == [half, finish]
+  while merger.wanted(now_at(0)).has(half) {
+    merger.receive(half, "{"x".repeat(1000)}\n", now_at(0))
+    _ = merger.take_batch()
+  }
 
-  expect merger.feed_at(15) == [1, 2] and merger.wanted() == [start, half, finish]
-  merger.send(start, bib: 3, time: 3, now: 15)  // The rest of its backlog is still in time.
-  expect merger.feed_at(25) == [1, 2, 3, 4]
+  expect merger.wanted(now_at(0)) == [start, finish]
+  merger.send(start, bib: 1, time: 0, now: 0)
+  expect merger.feed_at(10) == [1] and merger.wanted(now_at(10)) == [start, half, finish]
 }
 
 type Pause = Int where 0 <= it <= 12

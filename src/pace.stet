@@ -81,13 +81,6 @@ pub fn Pace.hear(edit self, checkpoint: Size, time: Moment, now: Now) {
   progress = Progress { reached: max(progress.reached, time), heard: now.steady }
 }
 
-// Keeps the checkpoint from counting as quiet, while it's the merger that isn't listening.
-pub fn Pace.excuse(edit self, checkpoint: Size, now: Now) {
-  require checkpoint < @checkpoints.size
-
-  @checkpoints[checkpoint].heard = now.steady
-}
-
 // Starts a reading's wait. It runs from the reading's arrival, so that after an outage the first
 // backlog to arrive doesn't make all the others late.
 pub fn Pace.start_wait(edit self, time: Moment, now: Now) {

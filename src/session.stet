@@ -40,7 +40,7 @@ pub fn Session.new(take race: Race, take merger: Merger) -> Session {
 // publishing them early could make others late after a restart.
 pub fn Session.run(edit self, edit inputs: any Inputs) {
   while not tasks.is_canceled() {
-    wanted = @merger.wanted()
+    wanted = @merger.wanted(now())
     inputs.wait(wanted, tick)
     _ = @play_round(edit inputs, wanted)
   }

@@ -5,7 +5,7 @@ set -eu
 
 start_merger readings noise endless calm --wait 1h
 yes "$(stamp) 1" > readings &
-yes 'not a reading, and long enough that this test does not fill the disk with scraps' > noise &
+yes > noise &
 cat /dev/zero > endless &
 wait_for grep -q ' noise unreadable ' race/scraps
 wait_for grep -q ' endless too_long ' race/scraps
@@ -16,18 +16,22 @@ for bib in 1 2 3 4 5; do
   wait_for grep -q " calm $bib " race/late
 done
 
+# Left alone, these floods would write hundreds of megabytes a second.
+sleep 2
+test "$(du -sm race | cut -f 1)" -lt 100
+
 # The floods are still running, and end when their pipes close.
 stop_merger
 wait
 "$PROGRAM" finish race > /dev/null
 has_bibs late '1 2 3 4 5'
 
-# A backlog of four times what the merger will hold, beside a silent checkpoint, is all published.
+# A backlog that goes past the burst allowance, beside a silent checkpoint, is all published.
 rm -r race
-start_merger backlog silent --wait 1s
-seq 1000000 | sed "s/^/$(stamp -600) /" > backlog
-wait_for grep -q ' 1000000 #' race/feed
+start_merger backlog silent --wait 3s
+seq 505000 | sed "s/^/$(stamp -600) /" > backlog
+wait_for grep -q ' 505000 #' race/feed
 stop_merger
-seq 1000000 > expected
+seq 505000 > expected
 cut -d ' ' -f 3 race/feed | cmp - expected
 test ! -s race/late
