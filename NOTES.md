@@ -12,3 +12,30 @@
 5. A checkpoint that floods its pipe never keeps the others from being read.
 6. A writer that vanishes mid-line never produces a false reading, or costs the next writer a true one.
 7. No runner is left out of the final results because a reading came late.
+
+## Other rules
+**The feed**
+- Readings with the same time go in the order that they arrived. A reading is too late only if it's before the feed's last one.
+- A checkpoint has passed a time once it has sent that time or a later one.
+- A reading's wait starts when it arrives, or at its own time if that's later. A restart begins the waits again.
+- A checkpoint is quiet if it has sent nothing that the feed could use for a whole wait.
+- A clock that's slow by less than `--max-age` looks like a backlog. It can delay the feed by `--max-lag`, and its readings then count as `too_late`, at the times that it gave.
+- A line that's sent twice is two readings.
+
+**The pipes**
+- A line without its newline is never a reading. A writer that reconnects has to begin with a whole line, since a lone newline could complete the last writer's part of one.
+- A line of over 1,024 bytes is a scrap, and only that much of it is kept.
+- A checkpoint may send 500,000 lines at once, and 2,000 a second after that. Beyond that its writer is made to wait, and nothing is dropped.
+- A pipe that's removed or replaced is picked up within about a second.
+- A stop first reads what's in the pipes. A crash can lose what hadn't been journaled, since a pipe gives its writer no receipt.
+
+**The files**
+- One merger uses a race's folder at a time, and `finish` needs it stopped.
+- A failing disk ends the merger with exit code 1. A bad command line is 2, and a stop by signal is 0.
+- Edits to feed, late or scraps are overwritten at the next start. If one has more than the journal accounts for, or the journal is damaged before its last batch, the merger refuses to start.
+
+**The results**
+- The last checkpoint is the finish. Places go by the order of finishing, and a tie shares a place. A missed checkpoint leaves an empty cell, and doesn't cost the place.
+- A runner's time at a checkpoint is the earliest that isn't before their time at an earlier checkpoint, whether it was in the feed or too late for it. If there are only earlier ones, the cell is empty and the notes say `out_of_order`.
+- A bad clock's reading counts only if there's no other, and then at the time that it was received, which can't favor the runner's place.
+- The latest run gives the order of the course. A checkpoint that it left out stays after the one that it used to follow.
