@@ -4,16 +4,30 @@ import ./helpers { timing }
 import ./pace { Timing }
 
 // Each pipe gives its inputs in turn, one for each read. A flood repeats them forever.
-data ScriptedPipe { inputs: List<Input>, is_flood: Bool = false, reads: Size = 0 }
+data ScriptedPipe {
+  inputs: List<Input>,
+  is_flood: Bool = false,
+  is_empty_until: Moment = Moment.epoch(),
+  stalled_read: Size? = none,  // The whole machine stalls for a second during this one.
+  reads: Size = 0,
+}
+
 data ScriptedPipes { pipes: List<ScriptedPipe> }
 
 ScriptedPipes is Inputs {
   fn count(self) -> Size { @pipes.size }
   fn wait(edit self, _checkpoints: [Size], limit: Duration) { _ = tasks.sleep(limit) }
 
-  fn read(edit self, checkpoint: Size, _max_bytes: Size) -> Input {
+  fn read(edit self, checkpoint: Size, max_bytes: Size) -> Input {
     edit pipe = @pipes[checkpoint]
+    if Clock.now() < pipe.is_empty_until { return :nothing }
+    if pipe.stalled_read == pipe.reads { _ = tasks.sleep(1s) }
     turn = if pipe.is_flood { pipe.reads % pipe.inputs.size } else { pipe.reads }
+    if edit pipe.inputs.get(turn) is some(:bytes(bytes)) and bytes.size > max_bytes {
+      rest = bytes.split_off(max_bytes)
+      pipe.inputs.insert(turn + 1, :bytes(rest))
+    }
+
     pipe.reads += 1
     pipe.inputs.get(turn) else :nothing
   }
@@ -21,6 +35,12 @@ ScriptedPipes is Inputs {
 
 fn text(text: Str) -> Input { :bytes(text.bytes) }
 fn reading(bib: Int, age: Duration) -> Input { text("{Clock.now() - age} {bib}\n") }
+
+// The largest pipe that Linux gives a user, filled with blank lines and then one reading.
+fn full_pipe(bib: Int) -> Input {
+  blanks = "{" ".repeat(1023)}\n".repeat(1024)
+  text("{blanks}{Clock.now()} {bib}\n".last_bytes(1 << 20))
+}
 
 // Runs a merger for that long, and returns its exit code.
 fn merge(take start: ScriptedPipe, take finish: ScriptedPipe, lasts: Duration) -> u8 {
@@ -53,6 +73,16 @@ fn scripted_main() -> u8 {
       ScriptedPipe { inputs: [reading(1, 0s), reading(2, 0s), reading(3, 0s), text("2027")] },
       silent,
       lasts: 1ms,
+    )
+    "full" => merge(
+      ScriptedPipe { inputs: [full_pipe(1)] },
+      ScriptedPipe { inputs: [:nothing, :nothing, reading(2, 0s)] },
+      lasts: 1ms,
+    )
+    "stall" => merge(
+      ScriptedPipe { inputs: [reading(1, 10ms)], is_empty_until: Clock.now() + 290ms },
+      ScriptedPipe { inputs: [reading(2, 0s)], stalled_read: 1 },
+      lasts: 2s,
     )
     else => merge(silent, silent, lasts: 1s)
   }
@@ -88,6 +118,22 @@ test "a stop empties the pipes, and the next run publishes what was held" with s
     expect column("feed", 2) == [] and column("scraps", 2) == ["cut_off"]
     expect run_command("idle").exit_code == 0
     expect column("feed", 2) == ["1", "2", "3"]
+  })
+}
+
+test "a stop empties the largest pipe, a share at a time" with scenarios {
+  with_machine(() => {
+    expect run_command("full").exit_code == 0
+    expect run_command("idle").exit_code == 0
+    expect column("feed", 2) == ["2", "1"] and column("scraps", 2) == []
+  })
+}
+
+// Bib 2's wait runs out during the stall. Bib 1 came in time, just after its pipe had been read.
+test "a stall in the middle of a round doesn't make a prompt reading late" with scenarios {
+  with_machine(() => {
+    expect run_command("stall").exit_code == 0
+    expect column("feed", 2) == ["1", "2"] and column("late", 2) == []
   })
 }
 
