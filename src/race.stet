@@ -36,6 +36,9 @@ pub fn Race.open_existing(folder: Path, observe: fn(Output)) -> (Race, Ledger) {
 }
 
 fn Race.recover(folder: Path, observe: fn(Output)) -> (Race, Ledger) {
+  // Nobody sees a line that a power cut could take back.
+  claim before io.File.write_at(_, _, _) { io.Appender.sync returned _ } except [observe]
+
   var log = io.open_appender("{folder}/journal", wait: 0s) catch io.Error { reason: :busy, .. } {
     fail InUse { folder: folder.display() }
   }

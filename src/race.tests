@@ -77,3 +77,29 @@ test "whenever the power fails, each journaled reading comes out once, and no li
   expect (numbers("feed") + numbers("late")).sorted() == List.filled_by(ledger.count, i => i + 1)
   expect contents("feed").starts_with(shown)
 }
+
+test "a batch that a killed run never synced is made durable before its lines are shown" {
+  record(morning())
+  written = copy Fs.files["race/journal"]
+  io.remove_tree("race")
+
+  // The killed run got as far as writing the journal, which is still only in the system's cache.
+  io.make_folders("race")
+  io.open_to_write("race/journal").write_at(0, written)
+
+  record([])
+  io.sync("race/feed")
+  expect numbers("feed") == [1]
+  Disk.restart(each(0..8))
+
+  record([:publish(at(9))])
+  expect numbers("feed") == [1, 2] and numbers("late") == [3]
+}
+
+test "a torn end of the journal is cut off, so that the batches after it can be read" {
+  record(morning())
+  Fs.files["race/journal"].extend("MRG1 torn")
+  record([:publish(at(9))])
+  record([])
+  expect numbers("feed") == [1, 2] and numbers("late") == [3]
+}
