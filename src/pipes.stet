@@ -15,8 +15,8 @@ pub type Pipes { pipes: List<Pipe>, next_check: MonotonicTime }
 type Pipe {
   path: Path,
   reader: Reader?,
-  is_idle: Bool = true,      // The last read found nothing.
-  has_warned: Bool = false,  // The timekeeper has been told that it can't be opened.
+  has_lost_name: Bool = false,  // The last check found that it was removed or replaced.
+  has_warned: Bool = false,     // The timekeeper has been told that it can't be opened.
 }
 
 type Reader { stream: net.Conn, stat: io.Stat }
@@ -52,7 +52,7 @@ pub Pipes is Inputs {
   fn wait(edit self, checkpoints: [Size], limit: Duration) {
     if Clock.monotonic() >= @next_check {
       @next_check = Clock.monotonic() + check_interval
-      for edit pipe in @pipes { pipe.follow_name() }
+      for edit pipe in @pipes { pipe.check_name() }
     }
 
     streams = checkpoints.filter_map(checkpoint => @pipes[checkpoint].reader?.stream.id())
@@ -87,13 +87,11 @@ fn Pipe.is_reading(self, stat: io.Stat) -> Bool {
 }
 
 fn Pipe.read(edit self, max_bytes: Size) -> Input {
-  reader = @reader else return :nothing
+  reader = @reader else return @follow_name()
   var bytes = List<u8>()
   bytes.reserve(max_bytes)
-  outcome = Net.read_some(reader.stream, edit bytes, max_bytes)
-  @is_idle = bytes.is_empty()
-  match outcome {
-    :ok(_) => if bytes.is_empty() { :nothing } else { :bytes(bytes) }
+  match Net.read_some(reader.stream, edit bytes, max_bytes) {
+    :ok(_) => if bytes.is_empty() { @follow_name() } else { :bytes(bytes) }
     :closed | :broken => {
       // A pipe whose writers have left stays ready to read until it's opened anew.
       @reader = @reopen()
@@ -102,17 +100,24 @@ fn Pipe.read(edit self, max_bytes: Size) -> Input {
   }
 }
 
-// Moves to the pipe that has the name now, once the old one is empty. Until there is one, the old
-// pipe stays open, since a writer may still have it.
-fn Pipe.follow_name(edit self) {
+fn Pipe.check_name(edit self) {
   stat = io.stat(@path) catch _ { none }  // Reopening reports the cause.
-  if not @is_idle or (stat is some(found) and @is_reading(found)) { return }
-  if @reopen() is some(reader) { @reader = reader }
+  @has_lost_name = not (stat is some(found) and @is_reading(found))
+}
+
+// Moves to the pipe that has the name now. Whatever is in the old one is lost, so call this only
+// right after finding it empty. Until there's a new pipe the old one stays open, since a writer may
+// still have it.
+fn Pipe.follow_name(edit self) -> Input {
+  if not @has_lost_name { return :nothing }
+  @reader = @reopen() else return :nothing
+  :hung_up
 }
 
 // The old reader is still open during this, so the pipe keeps its contents, and a writer never
 // finds it without a reader. One broken checkpoint mustn't stop the race, so it only warns.
 fn Pipe.reopen(edit self) -> Reader? {
+  @has_lost_name = false  // If this fails, the next check asks for another try.
   reader = Reader.open(@path) catch e {
     if not @has_warned {
       Log.line("marathon: {e}. It will be tried again every second")
