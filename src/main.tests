@@ -19,6 +19,8 @@ test "a bad command line is refused" with scenarios {
   })
 }
 
+expect Run {} == Run { wait: 10s, max_lag: 1m, max_ahead: 1m, max_age: 24h }  // As README.md says.
+
 test "a race that was never run can't be finished" with scenarios {
   with_tool(() => { expect is_refused("finish race", 1, "no such file") })
 }
