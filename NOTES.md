@@ -21,6 +21,7 @@
 - A checkpoint is quiet if it has sent nothing that the feed could use for a whole wait.
 - A clock that's slow by less than `--max-age` looks like a backlog. It can delay the feed by `--max-lag`, and its readings then count as `too_late`, at the times that it gave.
 - A line that's sent twice is two readings.
+- `finish` doesn't wait for any checkpoint, and never takes the feed past this machine's clock. A held reading whose time hasn't come goes to the late file as `still_ahead`, and counts in the results at the time that it gave.
 
 **The pipes**
 - A line without its newline is never a reading. A writer that reconnects has to begin with a whole line, since a lone newline could complete the last writer's part of one.

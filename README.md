@@ -14,14 +14,14 @@ Build it with `stet release -o out/marathon`. Name a folder for the race, and th
     out/marathon finish race
     cat race/feed race/late race/results.csv
 
-The announcer follows the feed with `tail -F race/feed`. Ctrl-C or SIGTERM stops the merger, and after a stop or a crash the same command carries on. `finish` publishes the readings that are still held, and saves the results.
+The announcer follows the feed with `tail -F race/feed`. Ctrl-C or SIGTERM stops the merger, and after a stop or a crash the same command carries on. `finish` publishes the readings that are still held, up to the present moment, and saves the results.
 
 A reader writes a line of `TIME BIB` for each runner, with the time in RFC 3339. A line with only the time is a heartbeat, which saves the feed from waiting for a checkpoint that has no runners.
 
 | File | What it has |
 |-|-|
 | feed | `TIME CHECKPOINT BIB #NUMBER`. Readings are numbered as they're journaled |
-| late | The same, and then `too_late`, `clock_ahead` or `clock_behind`, and when it was received |
+| late | The same, and then `too_late`, `clock_ahead`, `clock_behind` or `still_ahead`, and when it was received |
 | scraps | Lines that were `cut_off`, `unreadable` or `too_long`, to be made out by hand |
 | results.csv | Each runner's place, elapsed time and time at each checkpoint, with notes on any late reading that was used |
 | journal | The record that the others are rebuilt from. It's the one to back up |

@@ -8,6 +8,7 @@ pub type Event =
   | reading(Arrival, refusal: LateReason?)
   | scrap(ReceivedScrap)
   | publish(through: Moment)
+  | give_up  // The race was finished, so what's still held goes to the late file.
 
 pub data ReceivedScrap { checkpoint: Text, scrap: Scrap, received: Moment }
 
@@ -28,6 +29,7 @@ pub fn Event.apply(self, edit ledger: Ledger, edit output: Output) {
     }
     :scrap(scrap) => output.scraps.push(scrap)
     :publish(through) => output.feed.append(ledger.publish(through))
+    :give_up => output.late.append(ledger.give_up())
   }
 }
 

@@ -1,6 +1,7 @@
 // Ends a race: publishes the readings that are still held, and saves the final results.
 import io
-import ./events { Event, Output }
+import ./events { Output }
+import ./ledger { Ledger }
 import ./merger { Batch }
 import ./race { Race }
 import ./results { Results }
@@ -13,6 +14,21 @@ fn Summary.add(edit self, output: Output) {
   @scraps += output.scraps.size
 }
 
+// A fast clock's readings whose time hasn't come go to the late file, since the race may be run
+// again and the feed can't go back.
+fn release_held(edit ledger: Ledger, now: Moment) -> Batch {
+  claim ledger.held.size == 0
+
+  // No clock can make a reading late that's taken after this.
+  claim ledger.has_moved_past(now) == (old ledger).has_moved_past(now)
+
+  var batch = Batch {}
+  if ledger.held.is_empty() { return batch }
+  batch.record(:publish(now), edit ledger)
+  batch.record(:give_up, edit ledger)
+  batch
+}
+
 // It's safe to repeat, as after another run has brought in a reader's backlog.
 pub fn finish(folder: Path) -> Summary {
   var results = Results.new(), summary = Summary {}
@@ -21,14 +37,10 @@ pub fn finish(folder: Path) -> Summary {
     summary.add(output)
   })
 
-  if ledger.held.unordered().map(entry => entry.time()).max() is some(last) {
-    event = Event.publish(last)
-    var output = Output {}
-    event.apply(edit ledger, edit output)
-    results.add(output)
-    summary.add(output)
-    race.commit(Batch { events: [event], output })
-  }
+  batch = release_held(edit ledger, Clock.now())
+  results.add(batch.output)
+  summary.add(batch.output)
+  race.commit(batch)
 
   race.sync_files()
   io.save("{folder}/results.csv", results.csv())

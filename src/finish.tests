@@ -1,24 +1,33 @@
-import server/scenarios { read_file, run_command }
+import server/scenarios { read_file, run_command, wait }
+import ./events { Event }
 import ./helpers { at, reading_event }
 
-// Leaves a race with one reading in the feed, one late and one held.
-fn run_race() {
-  var (race, ledger) = Race.open("race")
-  history: List<Event> = [
+fn commit_run(history: [Event]) {
+  var (race, ledger) = Race.open("race"), batch = Batch {}
+  for event in history { batch.record(event, edit ledger) }
+  race.commit(batch)
+}
+
+// One reading is in the feed, one is late and one is held.
+fn morning() -> List<Event> {
+  [
     :course(["finish"]),
     reading_event("finish", bib: 1, second: 5),
     :publish(at(5)),
     reading_event("finish", bib: 2, second: 4),
     reading_event("finish", bib: 3, second: 6),
   ]
-  var output = Output {}
-  for event in history { event.apply(edit ledger, edit output) }
-  race.commit(Batch { events: history, output })
 }
 
 fn scripted_main() -> u8 {
   {
-    if Env.args()[0] == "run" { run_race() } else { Console.print("{finish("race")}") }
+    match Env.args()[0].text() {
+      "run" => commit_run(morning())
+      "fast" => commit_run([reading_event("finish", bib: 4, second: 60)])
+      "prompt" => commit_run([reading_event("finish", bib: 5, second: 11)])
+      else => Console.print("{finish("race")}")
+    }
+
     0
   } catch _ {
     1
@@ -28,6 +37,7 @@ fn scripted_main() -> u8 {
 test "finishing again after any failure gives the same feed and results" with scenarios {
   scenarios.run(scripted_main, autostart: false, () => {
     expect run_command("run").exit_code == 0
+    wait(10s)
     _ = simulate(() => run_command("finish"))
     expect run_command("finish").stdout == "{Summary { in_feed: 2, late: 1 }}\n"
     expect read_file("race/feed") == """
@@ -40,6 +50,27 @@ test "finishing again after any failure gives the same feed and results" with sc
       1,2,,2027-03-01T09:00:04.000Z,finish too_late
       2,1,,2027-03-01T09:00:05.000Z,
       3,3,,2027-03-01T09:00:06.000Z,
+
+      """
+  })
+}
+
+test "finishing with a fast clock's reading doesn't make the next run's late" with scenarios {
+  scenarios.run(scripted_main, autostart: false, () => {
+    expect run_command("run").exit_code == 0 and run_command("fast").exit_code == 0
+    wait(10s)
+    expect run_command("finish").stdout == "{Summary { in_feed: 2, late: 2 }}\n"
+
+    expect run_command("prompt").exit_code == 0
+    wait(2m)
+    expect run_command("finish").stdout == "{Summary { in_feed: 3, late: 2 }}\n"
+    expect read_file("race/results.csv") == """
+      place,bib,elapsed,finish,notes
+      1,2,,2027-03-01T09:00:04.000Z,finish too_late
+      2,1,,2027-03-01T09:00:05.000Z,
+      3,3,,2027-03-01T09:00:06.000Z,
+      4,5,,2027-03-01T09:00:11.000Z,
+      5,4,,2027-03-01T09:01:00.000Z,finish still_ahead
 
       """
   })

@@ -9,7 +9,12 @@ pub data Entry { number: Int, arrival: Arrival }
 
 pub fn Entry.time(self) -> Moment { @arrival.reading.time }
 
-pub type LateReason = too_late | clock_ahead | clock_behind
+pub type LateReason =
+  | too_late
+  | clock_ahead
+  | clock_behind
+  | still_ahead  // Its time was believed, but hadn't come yet when the race was finished.
+
 pub data Late { entry: Entry, reason: LateReason }
 
 pub type Ledger {
@@ -78,4 +83,14 @@ pub fn Ledger.publish(edit self, through: Moment) -> List<Entry> {
   }
 
   feed
+}
+
+// Returns every held reading as late, without moving the feed.
+pub fn Ledger.give_up(edit self) -> List<Late> {
+  claim is_permutation(result.map(late => late.entry), (old @held).items()) and @held.size == 0
+  claim @count == old @count and @published == old @published
+
+  var entries = replace(edit @held, Heap()).into_list()
+  entries.sort_with(comes_before)
+  entries.map(entry => Late { entry, reason: :still_ahead })
 }

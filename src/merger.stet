@@ -8,6 +8,11 @@ import ./pace { Now, Pace, Timing }
 // Events for the journal, and the output that may be written once they're in it.
 pub data Batch { events: List<Event> = [], output: Output = Output {} }
 
+pub fn Batch.record(edit self, take event: Event, edit ledger: Ledger) {
+  event.apply(edit ledger, edit @output)
+  @events.push(event)
+}
+
 type Checkpoint { name: Text, splitter: Splitter, allowance: Allowance }
 
 pub type Merger {
@@ -109,7 +114,4 @@ fn Merger.is_usable(self, time: Moment, now: Now) -> Bool {
   @pace.timing.clock_fault(time, now.wall) is none and not @ledger.has_moved_past(time)
 }
 
-fn Merger.record(edit self, take event: Event) {
-  event.apply(edit @ledger, edit @batch.output)
-  @batch.events.push(event)
-}
+fn Merger.record(edit self, take event: Event) { @batch.record(event, edit @ledger) }

@@ -34,7 +34,7 @@ fn Warnings.take_turn(edit self, checkpoint: Str, reason: Str, now: MonotonicTim
 fn explain(late: Late) -> LogLine {
   match late.reason {
     :too_late => "a reading from {late.entry.time()} came too late for the feed"
-    :clock_ahead | :clock_behind =>
+    :clock_ahead | :clock_behind | :still_ahead =>
       "its clock says {late.entry.time()}, and this machine's says {late.entry.arrival.received}"
   }
 }

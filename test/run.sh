@@ -61,6 +61,17 @@ test "$("$PROGRAM" finish race)" = 'in the feed: 6, late: 2, scraps: 1'
 has_bibs feed '1 2 3 4 7 1'
 test "$(cut -d , -f 1,2 race/results.csv | paste -s -d ' ')" = 'place,bib 1,5 2,2 3,4 4,6 5,1 ,3 ,7'
 
+# Finishing doesn't take the feed into the future, where the next run's readings would be late.
+start_merger start finish
+echo "$(stamp 50) 8" > start
+stop_merger
+"$PROGRAM" finish race > /dev/null
+grep -q ' start 8 #9 still_ahead ' race/late
+start_merger start finish --wait 200ms
+echo "$(stamp) 9" > finish
+wait_for has_bibs feed '1 2 3 4 7 1 9'
+stop_merger
+
 ln -s start alias
 if "$PROGRAM" run race start alias 2> second; then echo "one pipe was read twice"; exit 1; fi
 grep -q 'same pipe' second
