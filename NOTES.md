@@ -18,6 +18,7 @@
 - Readings with the same time go in the order that they arrived. A reading is too late only if it's before the feed's last one.
 - A checkpoint has passed a time once it has sent that time or a later one.
 - A reading's wait starts when it arrives, or at its own time if that's later. A restart begins the waits again.
+- A run with only one pipe holds a reading until this machine's clock has reached it, since there's no other checkpoint to hold a fast clock back.
 - A checkpoint is quiet if it has sent nothing that the feed could use for a whole wait.
 - A clock that's slow by less than `--max-age` looks like a backlog. It can delay the feed by `--max-lag`, and its readings then count as `too_late`, at the times that it gave.
 - A line that's sent twice is two readings.

@@ -70,6 +70,17 @@ test "readings that were held at a restart wait again, and are then published" {
   expect merger.feed_at(509) == [] and merger.feed_at(510) == [1]
 }
 
+test "a fast clock that's read alone doesn't make the next run's readings late" {
+  var alone = Merger.new(["start"], timing, Ledger.new(), now_at(0))
+  alone.send(start, bib: 1, time: 0, now: 0)
+  alone.send(start, bib: 2, time: 15, now: 0)
+  expect alone.feed_at(0) == [1]
+
+  var merger = Merger.new(["start", "half"], timing, alone.ledger, now_at(1))
+  merger.send(half, bib: 3, time: 1, now: 1)
+  expect merger.feed_at(25) == [3, 2] and merger.late() == []
+}
+
 test "each checkpoint has its own unfinished line" {
   var merger = three_checkpoints()
   merger.receive(start, "{at(1)} 10", now_at(1))

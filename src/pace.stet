@@ -106,8 +106,14 @@ pub fn Pace.horizon(edit self, now: Now) -> Moment {
     }
   }
 
-  // What every checkpoint has passed doesn't wait.
-  claim any progress in @checkpoints { progress.reached <= result }
+  // No one clock can take the feed into the future.
+  claim if result > now.wall {
+    @checkpoints.size >= 2 and every progress in @checkpoints { result <= progress.reached }
+  }
+
+  // Apart from that, what every checkpoint has passed doesn't wait.
+  claim (any progress in @checkpoints { progress.reached <= result })
+    or (@checkpoints.size == 1 and result == now.wall)
 
   @waited.advance(now.steady)
   @overdue.advance(now.steady)
@@ -120,5 +126,9 @@ pub fn Pace.horizon(edit self, now: Now) -> Moment {
     max(progress.reached, if is_quiet { waited } else { overdue })
   })
 
-  limits.min() else panic("there's a checkpoint")
+  limit = limits.min() else panic("there's a checkpoint")
+
+  // A run may read just one pipe, as for a backlog. If that clock is fast, no other holds it back,
+  // and the checkpoints of the next run would be late.
+  if @checkpoints.size == 1 { min(limit, now.wall) } else { limit }
 }
