@@ -3,6 +3,8 @@
 ## Open questions
 - **Whose clock is right?** The spec names no official clock. The merger takes its own machine's, since that's the timekeeper's. If that one is wrong, readings go to the late file as clock faults, and none is lost.
 - **What do the readers write?** The spec gives no format. A line is the time and then the bib, since with the bib first, half a line and the next whole one would join into another runner's bib.
+- **How should a bad clock's finishers be placed?** The spec leaves it to the builder. They're placed by when their readings were received, since a clock that's been reset has no single error to correct. That's fair among them if the reader sends oldest first, but their times are too late, and a warm-up across the finish that's received after the start counts as a finish. Each such row has a note, and should be checked by hand against the late file.
+- **Must a finisher have started?** A missed checkpoint doesn't cost the place. So a runner who warms up across the finish, and has no good time at any earlier checkpoint, is placed by the warm-up.
 
 ## Rules that must always hold
 1. Every journaled reading ends up in the feed or the late file exactly once, even after a crash.
@@ -39,5 +41,6 @@
 **The results**
 - The last checkpoint is the finish. Places go by the order of finishing, and a tie shares a place. A missed checkpoint leaves an empty cell, and doesn't cost the place.
 - A runner's time at a checkpoint is the earliest that isn't before their time at an earlier checkpoint, whether it was in the feed or too late for it. If there are only earlier ones, the cell is empty and the notes say `out_of_order`.
-- A bad clock's reading counts only if there's no other, and then at the time that it was received, which can't favor the runner's place.
+- A bad clock's reading counts only if there's no other that's in order, and then at the time that it was received. That can cost the runner places, and give them to runners who were timed by a good clock.
+- A bad clock's readings that were received together are placed in the order of that clock's times. If a runner has several among them, the last counts.
 - The latest run gives the order of the course. A checkpoint that it left out stays after the one that it used to follow.

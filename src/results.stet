@@ -4,10 +4,24 @@ import ./ledger { Entry, LateReason }
 import ./lines { Bib }
 
 // A runner seen at a checkpoint. If its clock was wrong, `time` is when the reading was received,
-// which is never before the runner really passed.
-data Sighting { checkpoint: Text, time: Moment, late: LateReason? }
+// which is never before the runner really passed. `stamp` is what the clock said.
+data Sighting { checkpoint: Text, time: Moment, stamp: Moment, late: LateReason? }
 
 fn Sighting.is_estimate(self) -> Bool { @late is some(:clock_ahead | :clock_behind) }
+
+// Finishers are placed by this. A bad clock's backlog is received all at once, but its stamps still
+// show who came first.
+data Rank {
+  time: Moment = Moment.epoch(),
+  is_estimate: Bool = false,
+  stamp: Moment = Moment.epoch(),
+}
+
+Rank is Ordered
+
+fn Sighting.rank(self) -> Rank {
+  Rank { time: @time, is_estimate: @is_estimate(), stamp: @stamp }
+}
 
 pub type Results { course: List<Text> = [], runners: Map<Bib, List<Sighting>> = Map() }
 
@@ -20,7 +34,8 @@ pub fn Results.add(edit self, output: Output) {
 }
 
 fn Results.add_entry(edit self, entry: Entry, late: LateReason?) {
-  var sighting = Sighting { checkpoint: entry.arrival.checkpoint, time: entry.time(), late }
+  stamp = entry.time()
+  var sighting = Sighting { checkpoint: entry.arrival.checkpoint, time: stamp, stamp, late }
   if sighting.is_estimate() { sighting.time = entry.arrival.received }
   @runners.get_or_insert(entry.arrival.reading.bib, []).push(sighting)
 }
@@ -38,9 +53,12 @@ fn merge_courses(known: [Text], latest: [Text]) -> List<Text> {
 }
 
 // `times` has one item for each checkpoint of the course.
-data Row { bib: Bib, times: List<Moment?> = [], notes: List<Text> = [] }
-
-fn Row.finish(self) -> Moment? { try @times.last() }
+data Row {
+  bib: Bib,
+  times: List<Moment?> = [],
+  rank: Rank? = none,  // at the finish
+  notes: List<Text> = [],
+}
 
 fn Row.of(bib: Bib, sightings: [Sighting], course: [Text]) -> Row {
   var row = Row { bib }, previous: Moment? = none
@@ -49,10 +67,14 @@ fn Row.of(bib: Bib, sightings: [Sighting], course: [Text]) -> Row {
 
     // A runner who warms up across the finish line hasn't finished.
     in_order = here.filter(sighting => sighting.time >= (previous else sighting.time))
-    best = in_order.min_by(
-      sighting => (sighting.is_estimate(), sighting.time, sighting.late is not none)
-    )
+
+    // A bad clock's warm-up can't be told from the real thing, so the last in a backlog counts.
+    best = in_order.min_by(sighting => {
+      (sighting.is_estimate(), sighting.time, -sighting.stamp.micros(), sighting.late is not none)
+    })
+
     row.times.push(best?.time)
+    row.rank = best?.rank()
     if best is some(chosen) {
       if not chosen.is_estimate() { previous = chosen.time }
       if chosen.late is some(reason) { row.notes.push("{name} {reason.name}") }
@@ -67,13 +89,13 @@ fn Row.of(bib: Bib, sightings: [Sighting], course: [Text]) -> Row {
 // Returns a row for each runner: the finishers in the order that they finished, and then the rest.
 pub fn Results.csv(self) -> Text {
   var rows = @runners.map((bib, sightings) => Row.of(bib, sightings, @course))
-  rows.sort_by(row => (row.finish() is none, row.finish() else Moment.epoch(), row.bib))
+  rows.sort_by(row => (row.rank is none, row.rank else Rank {}, row.bib))
 
   header: List<Text> = ["place", "bib", "elapsed"]
   var csv = "{(header + @course).join(",")},notes\n", place = 1
   for index, row in rows {
-    if index > 0 and row.finish() != rows[index - 1].finish() { place = index + 1 }
-    shown_place = if row.finish() is none { "" } else { "{place}" }
+    if index > 0 and row.rank != rows[index - 1].rank { place = index + 1 }
+    shown_place = if row.rank is none { "" } else { "{place}" }
     times = row.times.map(time => time.map(moment => "{moment}") else "")
     csv.add("{shown_place},{row.bib},{row.elapsed()},{times.join(",")},{row.notes.join("; ")}\n")
   }

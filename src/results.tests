@@ -60,6 +60,68 @@ test "a bad clock can't win the race, and its reading is used only if there's no
   ]) == ["1,1,,,12:20,11:10,half clock_behind", "2,2,,,,11:20,finish clock_behind"]
 }
 
+fn seen_by_fast_clock(checkpoint: Str, bib: Bib, minute: Int, received: Int) -> Event {
+  reading = Reading { time: at((minute + 60) * 60), bib }
+  :reading(Arrival { checkpoint, reading, received: at(received * 60) }, :clock_ahead)
+}
+
+test "finishers in one backlog from a bad clock are placed in the order that they finished" {
+  expect rows_after([
+    seen_by_fast_clock("finish", 1, minute: -10, received: 141),  // a warm-up
+    seen_by_fast_clock("finish", 2, minute: 135, received: 141),
+    seen_by_fast_clock("finish", 3, minute: 130, received: 141),
+    seen_by_fast_clock("finish", 1, minute: 140, received: 141),
+    seen_by_fast_clock("finish", 4, minute: 140, received: 141),
+  ])
+    == [
+      "1,3,,,,11:21,finish clock_ahead",
+      "2,2,,,,11:21,finish clock_ahead",
+      "3,1,,,,11:21,finish clock_ahead",
+      "3,4,,,,11:21,finish clock_ahead",
+    ]
+}
+
+// Each finisher comes `gap` minutes after the last. The reader then sends all that it has, or
+// waits.
+data Finisher { gap: Small, has_bad_clock: Bool, is_sent_at_once: Bool }
+
+test "a bad clock never puts a runner level with or ahead of one who finished earlier" (
+  finishers: List<Finisher>,
+  is_fast: Bool,
+) {
+  minutes = List.filled_by(finishers.size, i => 130 + finishers[..i + 1].sum(each => each.gap))
+  var history = List<Event>(), received = 10_000
+  for i, finisher in reverse finishers {
+    if finisher.is_sent_at_once { received = minutes[i] }
+    bib = Bib(finishers.size - i)  // So that sorting by bib can't give the right order.
+    error = if is_fast { 2000h } else { -2000h }
+    reading = Reading { time: at(minutes[i] * 60) + error, bib }
+    arrival = Arrival { checkpoint: "finish", reading, received: at(received * 60) }
+    history.insert(
+      0,
+      if finisher.has_bad_clock {
+        :reading(arrival, if is_fast { :clock_ahead } else { :clock_behind })
+      } else {
+        seen("finish", bib, minutes[i])
+      },
+    )
+  }
+
+  var places = List.filled(finishers.size, 0)
+  for row in rows_after(history) {
+    cells = row.split(',').map(cell => cell.to_int() else 0)
+    places[finishers.size - cells[1]] = cells[0]
+  }
+
+  for i, finisher in finishers {
+    for earlier in 0..i {
+      if finisher.has_bad_clock and minutes[earlier] < minutes[i] {
+        expect places[earlier] < places[i]
+      }
+    }
+  }
+}
+
 test "crossing the finish before the start isn't a finish" {
   expect rows_after([
     seen("finish", 1, minute: -10),
