@@ -139,3 +139,103 @@ test "whatever one clock says, the others' prompt readings are published in good
   feed = merger.feed_at(now + 30)
   expect sent.all(((bib, _)) => feed.has(bib))
 }
+
+// A slow version of the rules for the feed in NOTES.md, with the test's timing written out. All its
+// times are in seconds.
+data Sent { bib: Int, time: Int, arrived: Int }
+data ModelCheckpoint { times: List<Int> = [], heard: Int }
+
+data Model {
+  checkpoints: List<ModelCheckpoint> = [],
+  held: List<Sent> = [],
+  this_run: List<Sent> = [],  // the readings that this run has held, even if it no longer does
+  feed: List<Sent> = [],
+  late: List<Text> = [],
+}
+
+fn Model.restart(edit self, checkpoint_count: Size, now: Int) {
+  @checkpoints = List.filled(checkpoint_count, ModelCheckpoint { heard: now })
+  @this_run = @held.map(reading => Sent { ..reading, arrived: now })
+}
+
+// A heartbeat has no bib.
+fn Model.send(edit self, checkpoint: Size, bib: Int?, time: Int, now: Int) {
+  reason = if time > now + 15 {
+    "clock_ahead"
+  } else if time < now - 3600 {
+    "clock_behind"
+  } else if @feed.any(reading => time < reading.time) {
+    "too_late"
+  } else {
+    @checkpoints[checkpoint].times.push(time)
+    @checkpoints[checkpoint].heard = now
+    reading = Sent { bib: bib else return, time, arrived: now }
+    @held.push(reading)
+    @this_run.push(reading)
+    return
+  }
+
+  if bib is some(number) { @late.push("{number} {reason}") }
+}
+
+// The feed is in order, so a reading can't wait any longer than a later one that arrived before it.
+fn Model.is_due(self, time: Int, now: Int) -> Bool {
+  if @checkpoints.size == 1 and time > now { return false }
+  @checkpoints.all(checkpoint => {
+    wait = if now - checkpoint.heard >= 10 { 10 } else { 30 }
+    checkpoint.times.any(sent => sent >= time)
+      or (time + wait <= now
+        and @this_run.any(other => other.time >= time and other.arrived + wait <= now))
+  })
+}
+
+fn Model.feed_at(edit self, now: Int) -> List<Int> {
+  due = @held.filter(reading => @is_due(reading.time, now))
+  @held.retain(reading => not due.has(reading))
+  @feed.append(due.sorted_by(reading => reading.time))
+  @feed.map(reading => reading.bib)
+}
+
+type Position = Int where 0 <= it <= 2
+
+// Most are near each other, so that they collide. The rest are on both sides of each limit.
+type Choice = Int where 0 <= it <= 11
+const clock_errors = [0, -1, -2, -5, -11, -25, -40, 3, 15, 16, -3600, -3601]
+
+type Action =
+  | pause(Pause)
+  | send(Position, clock_error: Choice, is_heartbeat: Bool)
+  | restart(last_checkpoint: Position)
+
+test "each reading is published in the very second that the rules say" (actions: List<Action>) {
+  var merger = three_checkpoints(), model = Model {}, now = 0
+  var earlier_feed = List<Int>(), earlier_late = List<Text>()
+  model.restart(3, now)
+  for bib, action in actions + [:pause(12), :pause(12), :pause(12), :pause(12)] {
+    match action {
+      :pause(seconds) => for _ in 0..seconds {
+        now += 1
+        expect earlier_feed + merger.feed_at(now) == model.feed_at(now)
+      }
+      :send(position, choice, is_heartbeat) => {
+        checkpoint = position % model.checkpoints.size
+        time = now + clock_errors[choice]
+        line = if is_heartbeat { "{at(time)}\n" } else { "{at(time)} {bib}\n" }
+        merger.receive(checkpoint, line, now_at(now))
+        model.send(checkpoint, if is_heartbeat { none } else { bib }, time, now)
+      }
+      :restart(last) => {
+        earlier_feed.append(merger.feed_at(now))
+        earlier_late.append(merger.late())
+        names: List<Text> = ["start", "half", "finish"]
+        merger = Merger.new(names[..last + 1], timing, merger.ledger, now_at(now))
+        model.restart(last + 1, now)
+      }
+    }
+
+    expect earlier_feed + merger.feed_at(now) == model.feed_at(now)
+    expect earlier_late + merger.late() == model.late
+  }
+
+  expect merger.ledger.held.is_empty()
+}
