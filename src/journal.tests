@@ -51,6 +51,17 @@ test "damage before a good frame is reported, and not taken for a torn end" {
   }
 }
 
+test "a whole last frame that can't be understood, as from a later release, isn't cut off" {
+  _ = write_journal()
+  edit journal = Fs.files["journal"]
+  end = journal.size
+  journal.extend(marker)
+  journal.put_be32(2)
+  journal.put_be32(checksum(end, [0xff, 0xff]))
+  journal.extend([0xff, 0xff])
+  expect read_journal() fails Damaged { .. }
+}
+
 test "a stale copy of a frame isn't replayed" {
   first_end = write_journal()
   whole = copy Fs.files["journal"]

@@ -133,6 +133,23 @@ test "crossing the finish before the start isn't a finish" {
   ]) == ["1,1,2:10:00.000,09:00,,11:10,", ",2,,09:00,,,finish out_of_order 08:50"]
 }
 
+test "the elapsed time is exact, and is never negative" {
+  reading = Reading { time: at(3 * 3600 + 59 * 60 + 7) + 891ms, bib: 1 }
+  expect rows_after([
+    seen("start", 1, minute: 0),
+    :reading(Arrival { checkpoint: "finish", reading, received: reading.time }, none),
+    seen("start", 2, minute: 250),
+    seen("finish", 2, minute: 250),
+    seen_by_bad_clock("start", 3, minute: 300),
+    seen("finish", 3, minute: 260),
+  ])
+    == [
+      "1,1,3:59:07.891,09:00,,12:59:07.891Z,",
+      "2,2,0:00:00.000,13:10,,13:10,",
+      "3,3,,14:00,,13:20,start clock_behind",
+    ]
+}
+
 test "the latest run gives the order, and keeps the checkpoints that it left out" {
   expect merge_courses(["start", "finish"], ["start", "half", "finish"])
     == ["start", "half", "finish"]

@@ -84,6 +84,11 @@ fn scripted_main() -> u8 {
       ScriptedPipe { inputs: [reading(2, 0s)], stalled_read: 1 },
       lasts: 2s,
     )
+    "slow_read" => merge(
+      ScriptedPipe { inputs: [reading(1, 10ms)], is_empty_until: Clock.now() + 1250ms },
+      ScriptedPipe { inputs: [reading(2, 0s)], stalled_read: 0 },
+      lasts: 2s,
+    )
     else => merge(silent, silent, lasts: 1s)
   }
 }
@@ -133,6 +138,13 @@ test "a stop empties the largest pipe, a share at a time" with scenarios {
 test "a stall in the middle of a round doesn't make a prompt reading late" with scenarios {
   with_machine(() => {
     expect run_command("stall").exit_code == 0
+    expect column("feed", 2) == ["1", "2"] and column("late", 2) == []
+  })
+}
+
+test "a reading's wait starts when it's read, and not when its round began" with scenarios {
+  with_machine(() => {
+    expect run_command("slow_read").exit_code == 0
     expect column("feed", 2) == ["1", "2"] and column("late", 2) == []
   })
 }

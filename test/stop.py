@@ -5,12 +5,23 @@ import fcntl
 import os
 import signal
 import subprocess
+import termios
+import time
 
 PROGRAM = os.environ["PROGRAM"]
 PIPE_BYTES = 1 << 20
+BURST_LINES = 500_000
 
 
-def check_stop(stop_signal):
+def send_and_see_read(text):
+    with open("start", "w") as pipe:
+        pipe.write(text)
+        pipe.flush()
+        while any(fcntl.ioctl(pipe, termios.FIONREAD, bytes(4))):
+            time.sleep(0.01)
+
+
+def check_stop(stop_signal, earlier_lines):
     race = stop_signal.name
     stamp = datetime.datetime.now(datetime.timezone.utc).isoformat(timespec="milliseconds")
     bibs = [str(100_000 + i) for i in range(PIPE_BYTES // len(f"{stamp} 100000\n"))]
@@ -20,6 +31,7 @@ def check_stop(stop_signal):
     with subprocess.Popen(command, stderr=subprocess.PIPE, text=True) as merger:
         try:
             assert "started" in merger.stderr.readline()
+            send_and_see_read(f"{stamp} 1\n" * earlier_lines)
 
             # The merger is paused, so that it has read none of this when the signal comes.
             merger.send_signal(signal.SIGSTOP)
@@ -37,10 +49,14 @@ def check_stop(stop_signal):
 
     subprocess.run([PROGRAM, "finish", race], check=True)
     with open(f"{race}/feed") as feed:
-        assert [line.split()[2] for line in feed] == bibs, f"{race} lost readings"
+        published = [line.split()[2] for line in feed]
+    assert published == ["1"] * earlier_lines + bibs, f"{race} lost readings"
 
 
-for each in [signal.SIGTERM, signal.SIGINT, signal.SIGHUP]:
-    # A signal that this script was started ignoring would be ignored by the merger too.
-    signal.signal(each, signal.SIG_DFL)
-    check_stop(each)
+# A signal that this script was started ignoring would be ignored by the merger too.
+signal.signal(signal.SIGINT, signal.SIG_DFL)
+signal.signal(signal.SIGHUP, signal.SIG_DFL)
+
+check_stop(signal.SIGINT, earlier_lines=0)
+check_stop(signal.SIGHUP, earlier_lines=0)
+check_stop(signal.SIGTERM, earlier_lines=BURST_LINES)  # The checkpoint has spent its allowance.
