@@ -28,7 +28,7 @@
 
 **The pipes**
 - A line without its newline is never a reading. A writer that reconnects has to begin with a whole line, since a lone newline could complete the last writer's part of one.
-- A line of over 1,024 bytes is a scrap, and only that much of it is kept.
+- A line of over 1,024 bytes is a scrap, and only that much of it is kept. As with any line, a whole reading at its end counts, since it's taken for the next writer's.
 - A checkpoint may send 500,000 lines at once, and 2,000 a second after that. Beyond that its writer is made to wait, and nothing is dropped.
 - A pipe that's removed or replaced is picked up within about a second, once the old one has been emptied. A line that was unfinished there is a scrap.
 - A stop first reads what's in the pipes. A crash can lose what hadn't been journaled, since a pipe gives its writer no receipt.

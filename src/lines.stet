@@ -20,8 +20,8 @@ pub type Message =
   | scrap(Scrap)
 
 pub type Splitter {
-  unfinished: List<u8> = [],
-  is_skipping: Bool = false,  // The line was too long, and has already been reported.
+  unfinished: List<u8> = [],  // the line so far, or its end if it's too long
+  is_too_long: Bool = false,  // If so, it has already been reported.
 }
   claim @unfinished.size <= max_line_bytes
 
@@ -34,7 +34,10 @@ pub fn Splitter.push(edit self, chunk: [u8]) -> List<Message> {
     (piece, after) = rest.cut('\n')
     if @extend(piece) is some(scrap) { messages.push(:scrap(scrap)) }
     rest = after else return messages
-    messages.append(parse_line(@unfinished))
+    for message in take parse_line(@unfinished) {
+      if not (@is_too_long and message is :scrap(_)) { messages.push(message) }
+    }
+
     self = Splitter {}
   }
 }
@@ -42,18 +45,20 @@ pub fn Splitter.push(edit self, chunk: [u8]) -> List<Message> {
 // Call this when the writer has gone. An unfinished line is never a reading, however whole it
 // looks, since its bib may lack digits.
 pub fn Splitter.hang_up(edit self) -> Scrap? {
-  bytes = replace(edit self, Splitter {}).unfinished
-  if bytes.trim().is_empty() { none } else { Scrap { reason: :cut_off, bytes } }
+  Splitter { unfinished, is_too_long } = replace(edit self, Splitter {})
+  if is_too_long or unfinished.trim().is_empty() { return none }
+  Scrap { reason: :cut_off, bytes: unfinished }
 }
 
-// Adds to the unfinished line, and returns its beginning if that makes it too long.
+// Adds to the unfinished line, and returns its beginning if that makes it too long. Its end is
+// still kept, since that may be the next writer's whole line.
 fn Splitter.extend(edit self, piece: [u8]) -> Scrap? {
-  if @is_skipping { return none }
-  room = max_line_bytes - @unfinished.size
-  @unfinished.extend(piece.first_items(room))
-  if piece.size <= room { return none }
-  @is_skipping = true
-  Scrap { reason: :too_long, bytes: replace(edit @unfinished, []) }
+  @unfinished.extend(piece)
+  excess = @unfinished.size - max_line_bytes
+  if excess <= 0 { return none }
+  scrap = Scrap { reason: :too_long, bytes: @unfinished[..max_line_bytes] }
+  @unfinished.remove_range(0, excess)
+  if replace(edit @is_too_long, true) { none } else { scrap }
 }
 
 // A pipe doesn't show where one writer stopped if the next has already opened it, so a line may

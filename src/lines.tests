@@ -51,7 +51,43 @@ test "the end of a line whose start was lost is no reading" {
 test "a line that's too long is reported once, and the next is read" {
   longest = "x".repeat(max_line_bytes)
   expect split("{longest}\n") == [scrap(:unreadable, longest)]
-  expect split("{longest.repeat(3)}{line}\n{line}\n") == [scrap(:too_long, longest), reading()]
+  expect split("{longest.repeat(3)}\n{line}\n") == [scrap(:too_long, longest), reading()]
+}
+
+test "the next writer's line survives, however much the writers before it left unfinished" {
+  parts = "2027-03-01T09:00:01.000Z 777".repeat(each(36, 37, 200))
+  expect split("{parts}{line}\n")
+    == [scrap(:too_long, "{parts}{line}".first_bytes(max_line_bytes)), reading()]
+}
+
+test "a writer that vanishes in a line that's too long doesn't cost the next its first" {
+  var splitter = Splitter.new()
+  expect splitter.push("x".repeat(max_line_bytes + 1)).size == 1
+  expect splitter.hang_up() is none
+  expect splitter.push("{line}\n") == [reading()]
+}
+
+// A writer sends a line, or only some of one. The merger may or may not see that it has left.
+type LinePrefix = Int where 0 <= it <= 44
+data Writer { bib: Bib, vanishes_after: LinePrefix?, has_offset: Bool, is_seen_to_leave: Bool }
+
+// Their parts can't add up to a line that's too long.
+
+test "however writers vanish, the readings are exactly the whole lines" (writers: List<Writer>) {
+  var splitter = Splitter.new(), messages = List<Message>(), whole = List<Message>()
+  for writer in writers {
+    text = "{if writer.has_offset { "2027-03-01T10:00:05.25+01:00" } else { stamp }} {writer.bib}"
+    if writer.vanishes_after is some(size) {
+      messages.append(splitter.push(text.first_bytes(size)))
+    } else {
+      messages.append(splitter.push("{text}\n"))
+      whole.push(:reading(Reading { time: moment(), bib: writer.bib }))
+    }
+
+    if writer.is_seen_to_leave { _ = splitter.hang_up() }
+  }
+
+  expect messages.filter(message => message is not :scrap(_)) == whole
 }
 
 type Piece = whole_line | line_end | padding | noise(List<u8>)
