@@ -20,8 +20,45 @@ pub data Output {
   scraps: List<ReceivedScrap> = [],
 }
 
+// How many times a reading is in the feed, late or held, all told.
+pub spec fn copies(entry: Entry, ledger: Ledger, output: Output) -> Int {
+  output.feed.count_of(entry)
+    + output.late.count(late => late.entry == entry)
+    + ledger.held.items().count_of(entry)
+}
+
+// Time doesn't run backward in these lines, or from a feed that ended at `start`. With them, it
+// ends at `end`.
+pub spec fn continues_feed(start: Moment?, feed: [Entry], end: Moment?) -> Bool {
+  (every i in 1..feed.size { feed[i - 1].time() <= feed[i].time() })
+    and (if start is some(time) and feed.first() is some(first) { time <= first.time() })
+    and end == if feed.last() is some(last) { last.time() } else { start }
+}
+
 // Both a running merger and a replay change the ledger only through here.
 pub fn Event.apply(self, edit ledger: Ledger, edit output: Output) {
+  // A reading gets the next number and one place to be. No other is lost or repeated.
+  claim ledger.count == old ledger.count + if self is :reading(_, _) { 1 } else { 0 }
+  claim every entry: Entry {
+    copies(entry, ledger, output)
+      == copies(entry, old ledger, old output)
+        + if self is :reading(arrival, _) and entry == Entry { number: ledger.count, arrival } {
+          1
+        } else {
+          0
+        }
+  }
+
+  // No line is taken back.
+  claim (old output).feed.is_prefix_of(output.feed) and (old output).late.is_prefix_of(output.late)
+
+  // Time doesn't run backward.
+  claim every start: Moment? {
+    if continues_feed(start, (old output).feed, old ledger.published) {
+      continues_feed(start, output.feed, ledger.published)
+    }
+  }
+
   match self {
     :course(names) => output.courses.push(names)
     :reading(arrival, refusal) => if ledger.admit(arrival, refusal) is some(late) {
