@@ -35,7 +35,6 @@ pub spec fn continues_feed(start: Moment?, feed: [Entry], end: Moment?) -> Bool 
     and end == if feed.last() is some(last) { last.time() } else { start }
 }
 
-// Both a running merger and a replay change the ledger only through here.
 pub fn Event.apply(self, edit ledger: Ledger, edit output: Output) {
   // A reading gets the next number and one place to be. No other is lost or repeated.
   claim ledger.count == old ledger.count + if self is :reading(_, _) { 1 } else { 0 }

@@ -1,8 +1,8 @@
 // Ends a race: publishes the readings that are still held, and saves the final results.
 import io
+import ./batch { Batch }
 import ./events { Output }
 import ./ledger { Ledger }
-import ./merger { Batch }
 import ./race { Race }
 import ./results { Results }
 
@@ -22,7 +22,7 @@ fn release_held(edit ledger: Ledger, now: Moment) -> Batch {
   // No clock can make a reading late that's taken after this.
   claim ledger.has_moved_past(now) == (old ledger).has_moved_past(now)
 
-  var batch = Batch {}
+  var batch = Batch.new(ledger)
   if ledger.held.is_empty() { return batch }
   batch.record(:publish(now), edit ledger)
   batch.record(:give_up, edit ledger)

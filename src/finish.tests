@@ -3,9 +3,8 @@ import ./events { Event }
 import ./helpers { at, reading_event }
 
 fn commit_run(history: [Event]) {
-  var (race, ledger) = Race.open("race"), batch = Batch {}
-  for event in history { batch.record(event, edit ledger) }
-  race.commit(batch)
+  var (race, ledger) = Race.open("race")
+  race.commit(Batch.replay(history, edit ledger))
 }
 
 // One reading is in the feed, one is late and one is held.

@@ -11,6 +11,9 @@ data Payload { events: List<Event> }
 
 Payload is Bytes { is_saved = true }
 
+// A batch's events read back as they were written.
+claim every payload: Payload { bytes.try_decode<Payload>(bytes.encode(payload)) == payload }
+
 const marker = "MRG1"
 const header_bytes = 12
 
@@ -38,7 +41,7 @@ pub fn append(edit journal: io.Appender, take batch: List<Event>) {
 }
 
 // Passes each batch to `handle`, and returns where the last whole frame ends.
-pub fn replay<E>(file: io.File, handle: fn([Event]) fails E | io.Error | Damaged) -> Size {
+pub fn replay<E>(file: io.File, handle: fn(take List<Event>) fails E | io.Error | Damaged) -> Size {
   var offset: Size = 0
   while read_frame(file, offset) is some(payload) {
     batch = bytes.try_decode<Payload>(payload) else fail Damaged { file: file.name, offset }

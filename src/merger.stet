@@ -1,17 +1,10 @@
 // The merger's rules, with no files or pipes: bytes and the time go in, and batches come out.
 import ./allowance { Allowance }
-import ./events { Event, Output, ReceivedScrap }
+import ./batch { Batch }
+import ./events { Event, ReceivedScrap }
 import ./ledger { Arrival, Ledger }
 import ./lines { Message, Reading, Splitter }
 import ./pace { Now, Pace, Timing }
-
-// Events for the journal, and the output that may be written once they're in it.
-pub data Batch { events: List<Event> = [], output: Output = Output {} }
-
-pub fn Batch.record(edit self, take event: Event, edit ledger: Ledger) {
-  event.apply(edit ledger, edit @output)
-  @events.push(event)
-}
 
 type Checkpoint { name: Text, splitter: Splitter, allowance: Allowance }
 
@@ -19,8 +12,9 @@ pub type Merger {
   pub readonly ledger: Ledger,
   pub readonly pace: Pace,
   checkpoints: List<Checkpoint>,
-  batch: Batch = Batch {},
+  batch: Batch,
 }
+  claim identical(@ledger, @batch.after)
 
 // `ledger` is what earlier runs left. The readings that it holds start their waits again.
 pub fn Merger.new(names: [Text], timing: Timing, take ledger: Ledger, now: Now) -> Merger {
@@ -32,7 +26,7 @@ pub fn Merger.new(names: [Text], timing: Timing, take ledger: Ledger, now: Now) 
     allowance: Allowance.new(now.steady),
   })
 
-  var merger = Merger { ledger, pace, checkpoints }
+  var merger = Merger { batch: Batch.new(ledger), ledger, pace, checkpoints }
   merger.record(:course(names))
   merger
 }
@@ -71,7 +65,7 @@ pub fn Merger.advance(edit self, now: Now) {
   if @ledger.held.peek() is some(first) and first.time() <= horizon { @record(:publish(horizon)) }
 }
 
-pub fn Merger.take_batch(edit self) -> Batch { replace(edit @batch, Batch {}) }
+pub fn Merger.take_batch(edit self) -> Batch { replace(edit @batch, Batch.new(@ledger)) }
 
 fn Merger.handle(edit self, checkpoint: Size, message: Message, now: Now) {
   claim @ledger.published == old @ledger.published

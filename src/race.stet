@@ -1,10 +1,10 @@
 // A race's folder. The journal is the only record, and the other files are derived from it: a line
 // is written once its event is synced, and whatever a crash left out is put back from the journal.
 import io
+import ./batch { Batch }
 import ./events { Output, OutputFile }
 import ./journal
 import ./ledger { Ledger }
-import ./merger { Batch }
 
 pub type Race { journal: io.Appender, files: List<DerivedFile> }
 
@@ -47,11 +47,10 @@ fn Race.recover(folder: Path, observe: fn(Output)) -> (Race, Ledger) {
   log.sync()
 
   var files = OutputFile.all.map(kind => DerivedFile.open(folder, kind)), ledger = Ledger.new()
-  end = journal.replay(log.file, batch => {
-    var output = Output {}
-    for event in batch { event.apply(edit ledger, edit output) }
-    for edit file in files { file.restore(output) }
-    observe(output)
+  end = journal.replay(log.file, history => {
+    batch = Batch.replay(history, edit ledger)
+    for edit file in files { file.restore(batch.output) }
+    observe(batch.output)
   })
 
   for file in files { file.check_end() }
@@ -60,14 +59,13 @@ fn Race.recover(folder: Path, observe: fn(Output)) -> (Race, Ledger) {
 }
 
 // After a failure, drop the Race and open it again.
-pub fn Race.commit(edit self, take batch: Batch) {
+pub fn Race.commit(edit self, batch: Batch) {
   // Nobody sees a line that a crash could take back.
   claim before DerivedFile.add(_, _) { journal.append returned _ }
 
-  Batch { events, output } = take batch
-  if events.is_empty() { return }
-  journal.append(edit @journal, events)
-  for edit file in @files { file.add(output) }
+  if batch.events.is_empty() { return }
+  journal.append(edit @journal, batch.events)
+  for edit file in @files { file.add(batch.output) }
 }
 
 // Makes the derived files durable, so that they can be used without another run.

@@ -7,11 +7,7 @@ with Fs, Disk, FileInfo, FileControl = FakeDisk.new(), Log = FakeLog.new()
 // Opens the race, and commits each event as a batch of its own.
 fn record(history: [Event]) {
   var (race, ledger) = Race.open("race")
-  for event in history {
-    var output = Output {}
-    event.apply(edit ledger, edit output)
-    race.commit(Batch { events: [event], output })
-  }
+  for event in history { race.commit(Batch.replay([event], edit ledger)) }
 }
 
 // Reading 1 is published, 3 is late and 2 is still held.
