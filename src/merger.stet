@@ -11,8 +11,8 @@ type Checkpoint { name: Text, splitter: Splitter, allowance: Allowance }
 pub type Merger {
   pub readonly ledger: Ledger,
   pub readonly pace: Pace,
+  pub readonly batch: Batch,  // what has happened since the last one was taken
   checkpoints: List<Checkpoint>,
-  batch: Batch,
 }
   claim identical(@ledger, @batch.after)
 

@@ -6,7 +6,11 @@ import ./events { Output, OutputFile }
 import ./journal
 import ./ledger { Ledger }
 
-pub type Race { journal: io.Appender, files: List<DerivedFile> }
+pub type Race {
+  journal: io.Appender,
+  files: List<DerivedFile>,
+  pub readonly ledger: ProofOnly<Ledger>,  // as the journal's last batch left it
+}
 
 pub data InUse { folder: Text }
 
@@ -25,17 +29,23 @@ pub NotJournaled is Shown {
 
 // Creates or recovers the race, and keeps other mergers out until it's dropped.
 pub fn Race.open(folder: Path) -> (Race, Ledger) {
+  claim if succeeds { identical(result.0.ledger, result.1) }
+
   io.make_folders(folder)
   Race.recover(folder, _ => {})
 }
 
 // Like `open`, for a race that has been run. It passes the race's output so far to `observe`.
 pub fn Race.open_existing(folder: Path, observe: fn(Output)) -> (Race, Ledger) {
+  claim if succeeds { identical(result.0.ledger, result.1) }
+
   if not io.exists("{folder}/journal") { fail io.error("{folder}/journal", :missing) }
   Race.recover(folder, observe)
 }
 
 fn Race.recover(folder: Path, observe: fn(Output)) -> (Race, Ledger) {
+  claim if succeeds { identical(result.0.ledger, result.1) }
+
   // Nobody sees a line that a power cut could take back.
   claim before io.File.write_at(_, _, _) { io.Appender.sync returned _ } except [observe]
 
@@ -55,16 +65,31 @@ fn Race.recover(folder: Path, observe: fn(Output)) -> (Race, Ledger) {
 
   for file in files { file.check_end() }
   log.cut_to(end)
-  (Race { journal: log, files }, ledger)
+  (Race { journal: log, files, ledger: proof_only(ledger) }, ledger)
 }
 
 // After a failure, drop the Race and open it again.
 pub fn Race.commit(edit self, batch: Batch) {
+  // No batch is skipped or committed twice, so a replay starts each one where the run did.
+  proved require identical(batch.before, @ledger)
+  claim if succeeds { identical(@ledger, batch.after) }
+
   // Nobody sees a line that a crash could take back.
-  claim before DerivedFile.add(_, _) { journal.append returned _ }
+  claim before DerivedFile.add(_, output) {
+    identical(output, batch.output)
+      and any journal.append(_, history) returned _ { identical(history, batch.events) }
+  }
+
+  claim never uses files except [journal.append, DerivedFile.add]
+
+  // Every file is given its lines.
+  claim if succeeds and not batch.events.is_empty() {
+    journal.append.calls.size == 1 and DerivedFile.add.calls.size == @files.size
+  }
 
   if batch.events.is_empty() { return }
   journal.append(edit @journal, batch.events)
+  @ledger = proof_only(batch.after)
   for edit file in @files { file.add(batch.output) }
 }
 

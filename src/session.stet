@@ -32,6 +32,9 @@ pub fn now() -> Now { Now { wall: Clock.now(), steady: Clock.monotonic() } }
 
 pub type Session { race: Race, pub readonly merger: Merger, warnings: Warnings }
 
+// The merger's batch starts where the journal ends. Only a failed commit breaks this.
+pub spec fn Session.is_in_step(self) -> Bool { identical(@merger.batch.before, @race.ledger) }
+
 pub fn Session.new(take race: Race, take merger: Merger) -> Session {
   Session { race, merger, warnings: Warnings.new() }
 }
@@ -39,6 +42,13 @@ pub fn Session.new(take race: Race, take merger: Merger) -> Session {
 // Runs until the task is canceled. Readings that are still held then stay in the journal, since
 // publishing them early could make others late after a restart.
 pub fn Session.run(edit self, edit inputs: any Inputs) {
+  proved require @is_in_step()
+
+  // A clean stop leaves nothing that was taken in unjournaled.
+  claim if succeeds {
+    identical(@race.ledger, @merger.ledger) and @merger.batch.events.is_empty()
+  }
+
   while not tasks.is_canceled() {
     wanted = @merger.wanted(now())
     inputs.wait(wanted, tick)
@@ -60,6 +70,9 @@ pub fn Session.run(edit self, edit inputs: any Inputs) {
 
 // Returns true if any pipe had input.
 fn Session.play_round(edit self, edit inputs: any Inputs, checkpoints: [Size]) -> Bool {
+  proved require @is_in_step()
+  claim if succeeds { @is_in_step() }
+
   // The time is taken before the reads, so whatever had arrived by then gets its turn before the
   // feed moves on.
   started = now()
@@ -81,6 +94,9 @@ fn Session.play_round(edit self, edit inputs: any Inputs, checkpoints: [Size]) -
 }
 
 fn Session.commit(edit self) {
+  proved require @is_in_step()
+  claim if succeeds { @is_in_step() and @merger.batch.events.is_empty() }
+
   batch = @merger.take_batch()
   @warnings.log(batch.output, Clock.monotonic())
   @race.commit(batch)
