@@ -33,6 +33,10 @@ pub fn Merger.new(names: [Text], timing: Timing, take ledger: Ledger, now: Now) 
 
 // Returns the checkpoints whose pipes should be read now.
 pub fn Merger.wanted(self, now: Now) -> List<Size> {
+  claim every i, checkpoint in @checkpoints {
+    result.has(i) == not checkpoint.allowance.is_spent(now.steady)
+  }
+
   var wanted = List<Size>()
   for index, checkpoint in @checkpoints {
     if not checkpoint.allowance.is_spent(now.steady) { wanted.push(index) }
@@ -42,10 +46,18 @@ pub fn Merger.wanted(self, now: Now) -> List<Size> {
 }
 
 pub fn Merger.receive(edit self, checkpoint: Size, bytes: [u8], now: Now) {
+  // Whatever one checkpoint sends, it doesn't move the feed, and it doesn't touch another's
+  // allowance, unfinished line or progress.
+  claim @ledger.published == old @ledger.published
+  claim @leaves_others_alone(old self, checkpoint)
+
   for message in @checkpoints[checkpoint].splitter.push(bytes) { @handle(checkpoint, message, now) }
 }
 
 pub fn Merger.hang_up(edit self, checkpoint: Size, now: Now) {
+  // What a writer leaves unfinished is never a reading.
+  claim identical(@ledger, old @ledger) and identical(@pace, old @pace)
+
   if @checkpoints[checkpoint].splitter.hang_up() is some(scrap) {
     @handle(checkpoint, :scrap(scrap), now)
   }
@@ -61,11 +73,27 @@ pub fn Merger.advance(edit self, now: Now) {
     }
   }
 
+  // A reading doesn't wait once every checkpoint has passed it, and its time has come.
+  claim every entry in @ledger.held.items() {
+    entry.time() > now.wall or any progress in @pace.checkpoints { progress.reached < entry.time() }
+  }
+
   horizon = @pace.horizon(now)
   if @ledger.held.peek() is some(first) and first.time() <= horizon { @record(:publish(horizon)) }
 }
 
 pub fn Merger.take_batch(edit self) -> Batch { replace(edit @batch, Batch.new(@ledger)) }
+
+spec fn Merger.leaves_others_alone(self, before: Merger, checkpoint: Size) -> Bool {
+  @checkpoints.size == before.checkpoints.size
+    and @pace.checkpoints.size == before.pace.checkpoints.size
+    and (every i, other in @checkpoints {
+      i == checkpoint or identical(other, before.checkpoints[i])
+    })
+    and every i, other in @pace.checkpoints {
+      i == checkpoint or other == before.pace.checkpoints[i]
+    }
+}
 
 fn Merger.handle(edit self, checkpoint: Size, message: Message, now: Now) {
   claim @ledger.published == old @ledger.published
@@ -82,6 +110,22 @@ fn Merger.handle(edit self, checkpoint: Size, message: Message, now: Now) {
   claim if message is :reading(Reading { time, .. }) | :heartbeat(time) {
     if time - now.wall > @pace.timing.max_ahead or now.wall - time > @pace.timing.max_age {
       identical(@pace, old @pace) and identical(@ledger.held, old @ledger.held)
+    }
+  }
+
+  // Every reading is recorded as it was sent.
+  claim if message is :reading(reading) {
+    @batch.events.size == old @batch.events.size + 1
+      and @batch.events.last() is some(:reading(arrival, _))
+      and arrival
+        == Arrival { checkpoint: @checkpoints[checkpoint].name, reading, received: now.wall }
+  }
+
+  // A reading with a believable time isn't late unless the feed has already passed it.
+  claim if message is :reading(Reading { time, .. }) {
+    if now.wall - @pace.timing.max_age <= time <= now.wall + @pace.timing.max_ahead
+        and time >= (@ledger.published else time) {
+      @batch.output.late.size == old @batch.output.late.size
     }
   }
 
