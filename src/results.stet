@@ -28,6 +28,11 @@ pub type Results { course: List<Text> = [], runners: Map<Bib, List<Sighting>> = 
 pub fn Results.new() -> Results { Results {} }
 
 pub fn Results.add(edit self, output: Output) {
+  // No runner is left out, however late their readings were.
+  claim every entry in output.feed { @runners.has(entry.arrival.reading.bib) }
+  claim every late in output.late { @runners.has(late.entry.arrival.reading.bib) }
+  claim every bib, _ in old @runners { @runners.has(bib) }
+
   for names in output.courses { @course = merge_courses(@course, names) }
   for entry in output.feed { @add_entry(entry, none) }
   for late in output.late { @add_entry(late.entry, late.reason) }
@@ -61,6 +66,8 @@ data Row {
 }
 
 fn Row.of(bib: Bib, sightings: [Sighting], course: [Text]) -> Row {
+  claim result.bib == bib and result.times.size == course.size
+
   var row = Row { bib }, previous: Moment? = none
   for name in course {
     here = sightings.filter(sighting => sighting.checkpoint == name)
@@ -87,10 +94,19 @@ fn Row.of(bib: Bib, sightings: [Sighting], course: [Text]) -> Row {
 }
 
 // Returns a row for each runner: the finishers in the order that they finished, and then the rest.
-pub fn Results.csv(self) -> Text {
+fn Results.rows(self) -> List<Row> {
+  claim result.size == @runners.size
+  claim every bib, _ in @runners {
+    any row in result { row.bib == bib }
+  }
+
   var rows = @runners.map((bib, sightings) => Row.of(bib, sightings, @course))
   rows.sort_by(row => (row.rank is none, row.rank else Rank {}, row.bib))
+  rows
+}
 
+pub fn Results.csv(self) -> Text {
+  rows = @rows()
   header: List<Text> = ["place", "bib", "elapsed"]
   var csv = "{(header + @course).join(",")},notes\n", place = 1
   for index, row in rows {
