@@ -56,4 +56,16 @@ fn main() {
   // A writer that leaves is reported once, or the merger would spin.
   expect_round(edit inputs, :hung_up)
   expect_round(edit inputs, :nothing)
+
+  // The name is taken by an ordinary file as a writer leaves, and is later a pipe again.
+  send(connect(), "last")
+  io.save("file", "")
+  io.rename("file", "mat")
+  expect_round(edit inputs, :bytes("last".bytes))
+  expect_round(edit inputs, :hung_up)
+  replace_pipe()
+  _ = tasks.sleep(1100ms)
+  expect_round(edit inputs, :hung_up)
+  send(connect(), "back")
+  expect_round(edit inputs, :bytes("back".bytes))
 }
