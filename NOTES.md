@@ -3,7 +3,8 @@
 ## Open questions
 - **Whose clock is right?** The spec names no official clock. The merger takes its own machine's, since that's the timekeeper's. If that one is wrong, readings go to the late file as clock faults, and none is lost.
 - **What do the readers write?** The spec gives no format. A line is the time and then the bib, since with the bib first, half a line and the next whole one would join into another runner's bib.
-- **How should a bad clock's finishers be placed?** The spec leaves it to the builder. They're placed by when their readings were received, since a clock that's been reset has no single error to correct. That's fair among them if the reader sends oldest first, but their times are too late, and a warm-up across the finish that's received after the start counts as a finish. Each such row has a note, and should be checked by hand against the late file.
+- **How should a bad clock's finishers be placed?** The spec leaves it to the builder. They're placed by when their readings were received, since a clock that's been reset has no single error to correct. That's fair among them if the reader sends oldest first and its clock isn't set back within one backlog, but their times are too late, and a warm-up across the finish that's received after the start counts as a finish. Each such row has a note, and should be checked by hand against the late file.
+- **Should `finish` wait for a fast clock's readings?** It doesn't, since that could take as long as `--max-ahead` with no pipe being read. They go to the late file, so the announcer never sees them.
 - **Must a finisher have started?** A missed checkpoint doesn't cost the place. So a runner who warms up across the finish, and has no good time at any earlier checkpoint, is placed by the warm-up.
 
 ## Rules that must always hold
@@ -31,7 +32,7 @@
 - A line of over 1,024 bytes is a scrap, and only that much of it is kept. As with any line, a whole reading at its end counts, since it's taken for the next writer's.
 - A checkpoint may send 500,000 lines at once, and 2,000 a second after that. Beyond that its writer is made to wait, and nothing is dropped.
 - A pipe that's removed or replaced is picked up within about a second, once the old one has been emptied. A line that was unfinished there is a scrap.
-- A stop first reads what's in the pipes. A crash can lose what hadn't been journaled, since a pipe gives its writer no receipt.
+- A stop first reads what's in the pipes, up to 2 MB of each. A crash can lose what hadn't been journaled, since a pipe gives its writer no receipt.
 
 **The files**
 - One merger uses a race's folder at a time, and `finish` needs it stopped.

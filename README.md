@@ -36,16 +36,41 @@ A reader writes a line of `TIME BIB` for each runner, with the time in RFC 3339.
 **Set this machine's clock before the race,** since the checkpoints' clocks are judged by it. NOTES.md has the finer rules.
 
 ## What's proved
-- In memory, each reading is either returned as late or held, and a held one is given to the feed once, with none lost.
+Events are journaled in batches, and every line of the feed and the late file comes from one, whether in a run, in `finish` or in a recovery.
+
+**Exactly once, and in order**
+- After each batch, every reading that was held or has arrived is in exactly one place: given to the feed, given to the late file, or still held. It's unchanged, and has its own number.
 - No reading is given to the feed after one with a later time.
-- A running merger only moves the feed past a checkpoint to times that are a whole wait ago, whatever the others send. So no other clock can make a reading late if it's in order and is read within the wait.
-- A time beyond `--max-ahead` or `--max-age` is never held for the feed, and has no effect on when anything is published.
-- A running merger writes a batch's lines only after that batch has been synced to the journal.
+- Replaying a batch's events, from the state that the batch started in, gives the same readings to the same files, and leaves the same ones held. Its events decode as they were encoded.
+- A run and `finish` journal each batch from the state that the last one left, so none with a reading is skipped or journaled twice. A clean stop has journaled every reading that it took in, and `finish` leaves none held.
+- They write a batch's lines only after that batch has been synced to the journal. A recovery syncs the journal before it writes any.
+
+These proofs stop short of the bytes on disk. Turning readings into text, framing and reading the journal, and repairing the files are only tested.
+
+**Clocks**
+- A running merger only moves the feed past a checkpoint to times that are a whole wait ago, whatever the others send. A reading with a believable time is late only if the feed has passed it. So during a run, no other clock can make a reading late if it's in order and is read within the wait.
+- A run only takes the feed past this machine's clock if it has two or more checkpoints, and all of them have passed that time. `finish` never does. It doesn't wait for anyone, though, so a reading that was taken before it and is sent after it may be too late.
+- A time beyond `--max-ahead` or `--max-age` is never held for the feed, starts no wait, and doesn't count as its checkpoint's progress.
+- When the merger checks what's due, it publishes every reading that all the checkpoints and this machine's clock have passed.
+
+These proofs take the options and the time as they're passed in. That the right ones are passed, and that every round checks what's due, is only tested.
+
+**Pipes and results**
+- What one checkpoint sends doesn't touch another's allowance, progress or unfinished line, and only a checkpoint that has spent its own allowance is left off the list to be read. That each pipe then gets its turn is only tested.
+- Every reading that's parsed is recorded as it was sent, and a hang-up never makes one. The parsing is only tested.
+- The results have a row for every runner in the feed and late readings that they're given. That they're given all of them, and the times, the places and the CSV text, are only tested.
 
 ## What's only tested
 - That the files have each reading exactly once after a crash: with simulated kills, power cuts and disk faults, and with real kills among several writers.
-- That held readings come out when their wait is up, and not before.
-- That a flood can't starve the other pipes or quickly fill the disk.
-- Reading and writing lines, torn lines, reopened and replaced pipes, and the results.
+- That held readings come out when their wait is up, and not before. The feed is compared with a plain model of the rules, second by second, and across restarts.
+- That a stall in the middle of a round makes no prompt reading late.
+- That a flood can't starve the other pipes or quickly fill the disk, and that a stop empties a full pipe of 1 MB.
+- That each option reaches its rule, in the built program.
+- Torn lines, and reopened and replaced pipes.
+- That a bad clock's finisher is never placed level with or ahead of an earlier finisher, if its error is steady and its reader sends oldest first. NOTES.md says where this stops.
+
+## What's checked as it runs
+- Each batch's checksum when the journal is read, and that the feed, late and scraps files match the journal at every start.
+- Indexes and arithmetic that the compiler couldn't prove safe. It isn't proved that the merger never panics, and a panic is recovered from like any crash.
 
 On a 4-core machine, a whole race of 60,000 runners and 20 checkpoints, dumped at once, was journaled in under a second and took 280 MB of memory.

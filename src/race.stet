@@ -70,7 +70,7 @@ fn Race.recover(folder: Path, observe: fn(Output)) -> (Race, Ledger) {
 
 // After a failure, drop the Race and open it again.
 pub fn Race.commit(edit self, batch: Batch) {
-  // No batch is skipped or committed twice, so a replay starts each one where the run did.
+  // Each batch follows on from the last, so a replay starts it where the run did.
   proved require identical(batch.before, @ledger)
   claim if succeeds { identical(@ledger, batch.after) }
 
