@@ -33,7 +33,7 @@ A reader writes a line of `TIME BIB` for each runner, with the time in RFC 3339.
 | `--max-ahead` | 1m | How far a time may be ahead of this machine's clock before it counts as a bad clock's |
 | `--max-age` | 24h | How far it may be behind. Raise it to replay an old race |
 
-**Set this machine's clock before the race,** since the checkpoints' clocks are judged by it. NOTES.md has the finer rules.
+**Set this machine's clock before the race,** since the checkpoints' clocks are judged by it. **After a disk error, reboot before you start the merger again.** NOTES.md has the reason, and the finer rules.
 
 ## What's proved
 Events are journaled in batches, and every line of the feed and the late file comes from one, whether in a run, in `finish` or in a recovery.
@@ -61,7 +61,7 @@ These proofs take the options and the time as they're passed in. That the right 
 - The results have a row for every runner in the feed and late readings that they're given. That they're given all of them, and the times, the places and the CSV text, are only tested.
 
 ## What's only tested
-- That the files have each reading exactly once after a crash: with simulated kills, power cuts and disk faults, and with real kills among several writers.
+- That the files have each reading exactly once after a crash: with simulated kills, power cuts and disk faults, and with real kills among several writers. One chain of three faults, which begins with a failed sync, is known to break this (see NOTES.md), and `stet test --for 2m` finds it.
 - That held readings come out when their wait is up, and not before. The feed is compared with a plain model of the rules, second by second, and across restarts.
 - That a stall in the middle of a round makes no prompt reading late.
 - That a flood can't starve the other pipes or quickly fill the disk, and that a stop empties a full pipe of 1 MB.

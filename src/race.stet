@@ -99,10 +99,11 @@ pub fn Race.sync_files(self) {
 }
 
 // `end` is how much of the file is known to match the journal.
-type DerivedFile { kind: OutputFile, file: io.File, end: Size = 0 }
+type DerivedFile { kind: OutputFile, path: Path, file: io.File, end: Size = 0 }
 
 fn DerivedFile.open(folder: Path, kind: OutputFile) -> DerivedFile {
-  DerivedFile { kind, file: io.open_to_write("{folder}/{kind.name}") }
+  path: Path = "{folder}/{kind.name}"
+  DerivedFile { kind, path, file: io.open_to_write(path) }
 }
 
 fn DerivedFile.add(edit self, output: Output) { @write(output.text(@kind)) }
@@ -125,10 +126,13 @@ fn DerivedFile.write(edit self, lines: Str) {
 }
 
 // After a failed sync the lines still read back, and the next run would take them for saved. So
-// the file is emptied, for that run to rebuild.
+// the file is emptied, or failing that removed, for that run to rebuild.
 fn DerivedFile.sync(self) {
   @file.sync() catch e {
-    _ = Disk.truncate_and_reopen(@file.handle, 0)
+    if Disk.truncate_and_reopen(@file.handle, 0) is :failed(_) {
+      io.remove(@path) catch _ {}  // The sync's failure is the one to report.
+    }
+
     fail e
   }
 }
