@@ -1,7 +1,6 @@
 # Notes
 
 ## Open questions
-- **Is rule 1 worth a copy of the files at every start?** One chain of faults still breaks it: a sync fails, the merger is killed or the disk fails again before it has undone that write, it's started again without a reboot, and then the power fails. The lost bytes still read back in between, so they're trusted. The feed or late file is then wrong until the next start, and if it was the journal, readings can be lost and the merger may refuse to start. Only copying the files would rule that out, but then a nearly full disk would stop a restart, and the announcer would see the feed twice. So they aren't copied. Rebooting after a disk error avoids it.
 - **Whose clock is right?** The spec names no official clock. The merger takes its own machine's, since that's the timekeeper's. If that one is wrong, readings go to the late file as clock faults, and none is lost.
 - **What do the readers write?** The spec gives no format. A line is the time and then the bib, since with the bib first, half a line and the next whole one would join into another runner's bib.
 - **How should a bad clock's finishers be placed?** The spec leaves it to the builder. They're placed by when their readings were received, since a clock that's been reset has no single error to correct. That's fair among them if the reader sends oldest first and its clock isn't set back within one backlog, but their times are too late, and a warm-up across the finish that's received after the start counts as a finish. Each such row has a note, and should be checked by hand against the late file.
@@ -38,6 +37,8 @@
 **The files**
 - One merger uses a race's folder at a time, and `finish` needs it stopped.
 - A failing disk ends the merger with exit code 1. A bad command line is 2, and a stop by signal is 0.
+- Each start, and `finish`, replaces the journal with a copy, so the disk needs room for one.
+- If a stop or `finish` fails or is killed during its last sync, it leaves a file named `syncing`. The next start then replaces feed, late and scraps with copies, and `tail -F` shows them again from the top.
 - Edits to feed, late or scraps are overwritten at the next start. If one has more than the journal accounts for, or the journal is damaged before its last batch, the merger refuses to start.
 
 **The results**

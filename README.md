@@ -33,7 +33,7 @@ A reader writes a line of `TIME BIB` for each runner, with the time in RFC 3339.
 | `--max-ahead` | 1m | How far a time may be ahead of this machine's clock before it counts as a bad clock's |
 | `--max-age` | 24h | How far it may be behind. Raise it to replay an old race |
 
-**Set this machine's clock before the race,** since the checkpoints' clocks are judged by it. **After a disk error, reboot before you start the merger again.** NOTES.md has the reason, and the finer rules.
+**Set this machine's clock before the race,** since the checkpoints' clocks are judged by it. NOTES.md has the finer rules.
 
 ## What's proved
 Events are journaled in batches, and every line of the feed and the late file comes from one, whether in a run, in `finish` or in a recovery.
@@ -43,7 +43,7 @@ Events are journaled in batches, and every line of the feed and the late file co
 - No reading is given to the feed after one with a later time.
 - Replaying a batch's events, from the state that the batch started in, gives the same readings to the same files, and leaves the same ones held. Its events decode as they were encoded.
 - A run and `finish` journal each batch from the state that the last one left, so none with a reading is skipped or journaled twice. A clean stop has journaled every reading that it took in, and `finish` leaves none held.
-- They write a batch's lines only after that batch has been synced to the journal. A recovery syncs the journal before it writes any.
+- They write a batch's lines only after that batch has been synced to the journal. A recovery makes a durable copy of the journal before it restores any.
 
 These proofs stop short of the bytes on disk. Turning readings into text, framing and reading the journal, and repairing the files are only tested.
 
@@ -61,7 +61,7 @@ These proofs take the options and the time as they're passed in. That the right 
 - The results have a row for every runner in the feed and late readings that they're given. That they're given all of them, and the times, the places and the CSV text, are only tested.
 
 ## What's only tested
-- That the files have each reading exactly once after a crash: with simulated kills, power cuts and disk faults, and with real kills among several writers. One chain of three faults, which begins with a failed sync, is known to break this (see NOTES.md), and `stet test --for 2m` finds it.
+- That the files have each reading exactly once after a crash: with simulated kills, power cuts and disk faults, and with real kills among several writers.
 - That held readings come out when their wait is up, and not before. The feed is compared with a plain model of the rules, second by second, and across restarts.
 - That a stall in the middle of a round makes no prompt reading late.
 - That a flood can't starve the other pipes or quickly fill the disk, and that a stop empties a full pipe of 1 MB.

@@ -57,25 +57,6 @@ test "finishing again after any failure gives the same feed and results" with sc
   })
 }
 
-const sync_and_cut_fail = """
-  error(Disk.sync_yielding, 7, failed(other)), error(Disk.truncate_and_reopen, 1, failed(other)), late_power_loss(after_failed_sync, 1)
-  """
-
-test "a feed that could be neither synced nor emptied is rebuilt by the next finish"
-    with scenarios {
-  scenarios.run(scripted_main, autostart: false, () => {
-    expect run_command("run").exit_code == 0
-    wait(10s)
-    _ = simulate(replay: sync_and_cut_fail, () => run_command("finish"))
-    expect run_command("finish").exit_code == 0
-    expect read_file("race/feed") == """
-      2027-03-01T09:00:05.000Z finish 1 #1
-      2027-03-01T09:00:06.000Z finish 3 #3
-
-      """
-  })
-}
-
 test "finishing with a fast clock's reading doesn't make the next run's late" with scenarios {
   scenarios.run(scripted_main, autostart: false, () => {
     expect run_command("run").exit_code == 0 and run_command("fast").exit_code == 0

@@ -1,12 +1,14 @@
 // A race's folder. The journal is the only record, and the other files are derived from it: a line
 // is written once its event is synced, and whatever a crash left out is put back from the journal.
 import io
+import tasks
 import ./batch { Batch }
 import ./events { Output, OutputFile }
 import ./journal
 import ./ledger { Ledger }
 
 pub type Race {
+  folder: Path,
   journal: io.Appender,
   files: List<DerivedFile>,
   pub readonly ledger: ProofOnly<Ledger>,  // as the journal's last batch left it
@@ -31,8 +33,11 @@ pub NotJournaled is Shown {
 pub fn Race.open(folder: Path) -> (Race, Ledger) {
   claim if succeeds { identical(result.0.ledger, result.1) }
 
-  io.make_folders(folder)
-  Race.recover(folder, _ => {})
+  // A signal would make the copies fail, and a stop isn't a failure.
+  tasks.uncanceled(forever, () => {
+    io.make_folders(folder)
+    Race.recover(folder, _ => {})
+  })
 }
 
 // Like `open`, for a race that has been run. It passes the race's output so far to `observe`.
@@ -43,18 +48,29 @@ pub fn Race.open_existing(folder: Path, observe: fn(Output)) -> (Race, Ledger) {
   Race.recover(folder, observe)
 }
 
+// Returns the journal once all of it is durable. The last run may have been killed before it
+// synced, or after a sync had failed. What that lost still reads back, and only a copy saves it.
+fn open_journal(folder: Path) -> io.Appender {
+  claim if succeeds { io.copy_file returned _ }
+
+  path: Path = "{folder}/journal"
+  {
+    _lock = io.open_appender(path, wait: 0s)
+    io.copy_file(path, path)
+    io.open_appender(path, wait: 0s)
+  } catch io.Error { reason: :busy, .. } {
+    fail InUse { folder: folder.display() }
+  }
+}
+
 fn Race.recover(folder: Path, observe: fn(Output)) -> (Race, Ledger) {
   claim if succeeds { identical(result.0.ledger, result.1) }
 
   // Nobody sees a line that a power cut could take back.
-  claim before io.File.write_at(_, _, _) { io.Appender.sync returned _ } except [observe]
+  claim before io.File.write_at(_, _, _) { open_journal returned _ } except [observe]
 
-  var log = io.open_appender("{folder}/journal", wait: 0s) catch io.Error { reason: :busy, .. } {
-    fail InUse { folder: folder.display() }
-  }
-
-  // The last run may have been killed before it synced, and its events are about to be shown.
-  log.sync()
+  var log = open_journal(folder)
+  mend_failed_sync(folder)
 
   var files = OutputFile.all.map(kind => DerivedFile.open(folder, kind)), ledger = Ledger.new()
   end = journal.replay(log.file, history => {
@@ -65,7 +81,7 @@ fn Race.recover(folder: Path, observe: fn(Output)) -> (Race, Ledger) {
 
   for file in files { file.check_end() }
   log.cut_to(end)
-  (Race { journal: log, files, ledger: proof_only(ledger) }, ledger)
+  (Race { folder, journal: log, files, ledger: proof_only(ledger) }, ledger)
 }
 
 // After a failure, drop the Race and open it again.
@@ -95,15 +111,31 @@ pub fn Race.commit(edit self, batch: Batch) {
 
 // Makes the derived files durable, so that they can be used without another run.
 pub fn Race.sync_files(self) {
-  for file in @files { file.sync() }
+  io.save(sync_marker(@folder), "")
+  for file in @files { file.file.sync() }
+  io.remove(sync_marker(@folder))
+}
+
+// This file is left behind unless a sync of the derived files is seen to succeed.
+fn sync_marker(folder: Path) -> Path { "{folder}/syncing" }
+
+// Like the journal, the derived files can't be trusted after a failed sync. But whoever follows the
+// feed sees a copy from its start, so they aren't copied every time.
+fn mend_failed_sync(folder: Path) {
+  if not io.exists(sync_marker(folder)) { return }
+  for kind in OutputFile.all {
+    path: Path = "{folder}/{kind.name}"
+    io.copy_file(path, path) catch io.Error { reason: :missing, .. } {}
+  }
+
+  io.remove(sync_marker(folder))
 }
 
 // `end` is how much of the file is known to match the journal.
-type DerivedFile { kind: OutputFile, path: Path, file: io.File, end: Size = 0 }
+type DerivedFile { kind: OutputFile, file: io.File, end: Size = 0 }
 
 fn DerivedFile.open(folder: Path, kind: OutputFile) -> DerivedFile {
-  path: Path = "{folder}/{kind.name}"
-  DerivedFile { kind, path, file: io.open_to_write(path) }
+  DerivedFile { kind, file: io.open_to_write("{folder}/{kind.name}") }
 }
 
 fn DerivedFile.add(edit self, output: Output) { @write(output.text(@kind)) }
@@ -123,18 +155,6 @@ fn DerivedFile.write(edit self, lines: Str) {
   if lines.is_empty() { return }
   @file.write_at(@end, lines)
   @end += lines.size
-}
-
-// After a failed sync the lines still read back, and the next run would take them for saved. So
-// the file is emptied, or failing that removed, for that run to rebuild.
-fn DerivedFile.sync(self) {
-  @file.sync() catch e {
-    if Disk.truncate_and_reopen(@file.handle, 0) is :failed(_) {
-      io.remove(@path) catch _ {}  // The sync's failure is the one to report.
-    }
-
-    fail e
-  }
 }
 
 fn DerivedFile.check_end(self) {

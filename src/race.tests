@@ -1,4 +1,5 @@
 import system { FakeDisk, FakeLog }
+import tasks
 import ./events { Event }
 import ./helpers { at, reading_event }
 
@@ -56,6 +57,11 @@ test "a journal that has lost what the feed shows is refused, and nothing is cut
   expect Fs.files == before
 }
 
+test "a stop that comes while the race is being opened isn't a failure" {
+  record(morning())
+  expect tasks.limit_waits(0s, () => Race.open("race")).1.count == 3
+}
+
 test "a second merger is kept out" {
   _first = Race.open("race")
   expect record([]) fails InUse { .. }
@@ -98,4 +104,43 @@ test "a torn end of the journal is cut off, so that the batches after it can be 
   record([:publish(at(9))])
   record([])
   expect numbers("feed") == [1, 2] and numbers("late") == [3]
+}
+
+test "a batch whose sync failed, and that couldn't be cut off, costs no later reading" {
+  record(morning()[..1])
+  var (race, ledger) = Race.open("race")
+  Disk.failing_syncs = 1
+  Disk.truncate_and_reopen.answer_next(:failed(:other))
+  expect race.commit(Batch.replay(morning()[1..2], edit ledger)) fails io.Error { .. }
+  _ = take race
+  Disk.lose_added_bytes()
+
+  record(morning()[2..])
+  Disk.restart(each(0..8))
+  record([:publish(at(9))])
+  expect numbers("feed") == [1, 2] and numbers("late") == [3]
+}
+
+fn sync_race() { Race.open("race").0.sync_files() }
+
+test "files whose sync failed are saved by the next run" {
+  record(morning())
+  (race, _) = Race.open("race")
+  Disk.syncs_before_failure = each(0..6)
+  expect race.sync_files() fails io.Error { .. }
+  Disk.syncs_before_failure = none
+  _ = take race
+
+  sync_race()
+  Disk.restart(each(0..8))
+  expect numbers("feed") == [1] and numbers("late") == [3]
+}
+
+test "a feed that syncs is never replaced, since the announcer would see it twice" {
+  record(morning())
+  followed = io.open("race/feed")
+  sync_race()
+  sync_race()
+  record([:publish(at(9))])
+  expect followed.read_all() == contents("feed").bytes
 }

@@ -60,6 +60,20 @@ def run_and_kill(after):
     return int(greeting.split()[-1])
 
 
+def check_one_merger_wins():
+    """Each start replaces the journal, which mustn't let a second merger past its lock."""
+    command = [PROGRAM, "run", "race", *CLOCK_ERRORS]
+    mergers = [subprocess.Popen(command, stderr=subprocess.PIPE, text=True) for _ in range(6)]
+    try:
+        greetings = [merger.stderr.readline() for merger in mergers]
+    finally:
+        for merger in mergers:
+            merger.kill()
+            merger.communicate()
+    assert sum("started" in line for line in greetings) == 1, greetings
+    assert sum("another merger" in line for line in greetings) == 5, greetings
+
+
 def main():
     sent, done = set(), threading.Event()
     writers = [
@@ -72,6 +86,7 @@ def main():
     shown = ""
     for kill in range(KILLS):
         run_and_kill(after=0.05 * kill)
+        check_one_merger_wins()
         assert read("feed").startswith(shown), "a line was taken back"
         shown = read("feed")
 
