@@ -52,6 +52,15 @@ test "a wildly wrong clock makes only its own readings late, even if it's first 
   expect merger.feed_at(112) == [3, 4] and merger.late() == ["1 clock_ahead", "2 clock_behind"]
 }
 
+test "a fast clock doesn't let the first backlog after an outage make the next one late" {
+  var merger = three_checkpoints()
+  merger.send(finish, bib: 1, time: 15, now: 0)
+  merger.send(start, bib: 2, time: 2, now: 12)
+  expect merger.feed_at(12) == []
+  merger.send(half, bib: 3, time: 1, now: 13)
+  expect merger.feed_at(25) == [3, 2, 1] and merger.late() == []
+}
+
 test "a slow clock delays the feed once, and then counts as quiet" {
   var merger = three_checkpoints()
   for now in 0..100 {
