@@ -187,14 +187,13 @@ fn Model.send(edit self, checkpoint: Size, bib: Int?, time: Int, now: Int) {
   if bib is some(number) { @late.push("{number} {reason}") }
 }
 
-// The feed is in order, so a reading can't wait any longer than a later one that arrived before it.
+// The feed is in order, so a reading can't wait any longer than a later one whose wait is up.
 fn Model.is_due(self, time: Int, now: Int) -> Bool {
   if @checkpoints.size == 1 and time > now { return false }
   @checkpoints.all(checkpoint => {
     wait = if now - checkpoint.heard >= 10 { 10 } else { 30 }
     checkpoint.times.any(sent => sent >= time)
-      or (time + wait <= now
-        and @this_run.any(other => other.time >= time and other.arrived + wait <= now))
+      or @this_run.any(other => other.time >= time and max(other.arrived, other.time) + wait <= now)
   })
 }
 
