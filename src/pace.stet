@@ -23,31 +23,58 @@ pub fn Timing.clock_fault(self, time: Moment, now: Moment) -> LateReason? {
   none
 }
 
-// The latest time of any reading that arrived at least `delay` ago.
-type DelayedTime {
-  delay: Duration,
-  latest: Moment = distant_past,
-  pending: Deque<(MonotonicTime, Moment)> = Deque(),  // when each later time falls due
+// One reading's wait, which runs from its arrival or its own time, whichever is later.
+data Wait { time: Moment, arrived: MonotonicTime }
+
+fn Wait.has_lasted(self, length: Duration, now: Now) -> Bool {
+  now.steady - @arrived >= length and @time <= now.wall - length
 }
 
-fn DelayedTime.note(edit self, time: Moment, now: MonotonicTime) {
-  if edit @pending.last() is some(last) {
-    if time <= last.1 { return }
+fn is_earlier(a: Wait, b: Wait) -> Bool { a.time < b.time }
 
-    // A round's readings share one entry, so a backlog doesn't make the queue long.
-    if last.0 == now + @delay {
-      last.1 = time
+type Waits {
+  length: Duration,
+  latest: Moment = distant_past,  // the latest time of any reading whose wait is up
+  recent: Deque<Wait> = Deque(),  // those that arrived less than `length` ago, oldest first
+  ahead: Heap<Wait> = Heap(),     // those that arrived before that, but are from a fast clock
+}
+
+fn Waits.start(edit self, time: Moment, now: Now) {
+  // A wait can stand for those of earlier readings if it ends no later, which keeps a backlog from
+  // making the queue long. A fast clock's can't, since it hasn't begun.
+  if edit @recent.last() is some(last) and max(last.time, time) <= now.wall {
+    if time <= last.time { return }
+    if last.arrived == now.steady {
+      last.time = time
       return
     }
   }
 
-  @pending.push_back((now + @delay, time))
+  @recent.push_back(Wait { time, arrived: now.steady })
 }
 
-fn DelayedTime.advance(edit self, now: MonotonicTime) {
-  while @pending.first() is some((due, time)) and due <= now {
-    @latest = max(@latest, time)
-    @pending.pop_front()
+fn Waits.advance(edit self, now: Now) {
+  // It only moves to a reading that has had the whole of its own wait.
+  claim @latest == old @latest or any wait: Wait {
+    ((old @recent).has(wait) or (old @ahead).items().has(wait))
+      and wait.time == @latest
+      and now.steady - wait.arrived >= @length
+      and wait.time <= now.wall - @length
+  }
+
+  while @recent.first() is some(wait) and now.steady - wait.arrived >= @length {
+    if wait.has_lasted(@length, now) {
+      @latest = max(@latest, wait.time)
+    } else {
+      @ahead.push(wait, is_earlier)
+    }
+
+    @recent.pop_front()
+  }
+
+  while @ahead.peek() is some(wait) and wait.has_lasted(@length, now) {
+    @latest = max(@latest, wait.time)
+    @ahead.pop(is_earlier)
   }
 }
 
@@ -56,8 +83,8 @@ pub data Progress { reached: Moment, heard: MonotonicTime }
 pub type Pace {
   pub readonly timing: Timing,
   pub readonly checkpoints: List<Progress>,
-  waited: DelayedTime,
-  overdue: DelayedTime,
+  waited: Waits,
+  overdue: Waits,
 }
 
 // Every checkpoint starts as if it had just been heard, so that each gets a wait to connect in.
@@ -68,8 +95,8 @@ pub fn Pace.new(timing: Timing, checkpoint_count: Size, now: Now) -> Pace {
       reached: distant_past,
       heard: now.steady,
     }),
-    waited: DelayedTime { delay: timing.wait },
-    overdue: DelayedTime { delay: timing.wait + timing.max_lag },
+    waited: Waits { length: timing.wait },
+    overdue: Waits { length: timing.wait + timing.max_lag },
   }
 }
 
@@ -84,8 +111,8 @@ pub fn Pace.hear(edit self, checkpoint: Size, time: Moment, now: Now) {
 // Starts a reading's wait. It runs from the reading's arrival, so that after an outage the first
 // backlog to arrive doesn't make all the others late.
 pub fn Pace.start_wait(edit self, time: Moment, now: Now) {
-  @waited.note(time, now.steady)
-  @overdue.note(time, now.steady)
+  @waited.start(time, now)
+  @overdue.start(time, now)
 }
 
 // Returns the time up to which readings may be published now.
@@ -115,10 +142,10 @@ pub fn Pace.horizon(edit self, now: Now) -> Moment {
   claim (any progress in @checkpoints { progress.reached <= result })
     or (@checkpoints.size == 1 and result == now.wall)
 
-  @waited.advance(now.steady)
-  @overdue.advance(now.steady)
+  @waited.advance(now)
+  @overdue.advance(now)
 
-  // A fast clock's readings also wait for the merger's clock to catch up with them.
+  // The merger's clock may have been set back since those waits ended.
   waited = min(@waited.latest, now.wall - @timing.wait)
   overdue = min(@overdue.latest, now.wall - @timing.wait - @timing.max_lag)
   limits = @checkpoints.map(progress => {
