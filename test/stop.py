@@ -1,5 +1,6 @@
 #!/usr/bin/env python3
-"""Stops the merger by each signal while the largest possible pipe is full."""
+"""Stops the merger by each signal while the largest possible pipe is full, and while a writer
+is still sending."""
 import datetime
 import fcntl
 import os
@@ -53,6 +54,33 @@ def check_stop(stop_signal, earlier_lines):
     assert published == ["1"] * earlier_lines + bibs, f"{race} lost readings"
 
 
+def check_write_during_sync():
+    """A stop's last sync is slow. Whatever a pipe still takes then has to be journaled too."""
+    stamp = datetime.datetime.now(datetime.timezone.utc).isoformat(timespec="milliseconds")
+    sent = 200_000
+    command = [PROGRAM, "run", "slow", "start", "--wait", "0s"]
+    with subprocess.Popen(command, stderr=subprocess.PIPE, text=True) as merger:
+        try:
+            assert "started" in merger.stderr.readline()
+            send_and_see_read(f"{stamp} 1\n" * sent)
+            merger.terminate()
+            while merger.poll() is None and not os.path.exists("slow/syncing"):
+                pass
+            try:
+                pipe = os.open("start", os.O_WRONLY | os.O_NONBLOCK)
+                os.write(pipe, f"{stamp} 2\n".encode())
+                os.close(pipe)
+                sent += 1
+            except OSError:
+                pass  # The writer knows that it has to send this again.
+            assert merger.wait(timeout=60) == 0, merger.stderr.read()
+        finally:
+            merger.kill()
+
+    summary = subprocess.check_output([PROGRAM, "finish", "slow"], text=True)
+    assert summary == f"in the feed: {sent}, late: 0, scraps: 0\n", f"sent {sent}, {summary}"
+
+
 # A signal that this script was started ignoring would be ignored by the merger too.
 signal.signal(signal.SIGINT, signal.SIG_DFL)
 signal.signal(signal.SIGHUP, signal.SIG_DFL)
@@ -60,3 +88,4 @@ signal.signal(signal.SIGHUP, signal.SIG_DFL)
 check_stop(signal.SIGINT, earlier_lines=0)
 check_stop(signal.SIGHUP, earlier_lines=0)
 check_stop(signal.SIGTERM, earlier_lines=BURST_LINES)  # The checkpoint has spent its allowance.
+check_write_during_sync()
