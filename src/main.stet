@@ -58,6 +58,16 @@ fn checkpoint_names(paths: [Path]) -> List<Text> {
 }
 
 fn merge(folder: Path, paths: [Path], names: [Text], timing: Timing) {
+  // No pipe is left open and unread while a stop waits for the disk, since it would take readings
+  // that nobody will journal.
+  claim before Pipes.close(_, closed) {
+    after Race.commit(_, _) returned _ { Pipes.read(checkpoint: closed) called }
+  }
+
+  claim before Race.sync_files(_) {
+    every checkpoint in 0..paths.size { Pipes.close(checkpoint: checkpoint) called }
+  }
+
   // The race is locked first, so that a second merger never touches the pipes.
   (race, ledger) = Race.open(folder)
   var inputs = Pipes.open(paths)

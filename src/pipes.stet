@@ -66,6 +66,8 @@ pub Pipes is Inputs {
   fn read(edit self, checkpoint: Size, max_bytes: Size) -> Input {
     @pipes[checkpoint].read(max_bytes)
   }
+
+  fn close(edit self, checkpoint: Size) { @pipes[checkpoint].reader = none }
 }
 
 // Creates the pipe if it's missing.

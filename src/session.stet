@@ -16,6 +16,9 @@ pub trait Inputs {
 
   // Never waits.
   read(edit self, checkpoint: Size, max_bytes: Size) -> Input
+
+  // The pipe takes nothing more, and what's in it is lost.
+  close(edit self, checkpoint: Size)
 }
 
 // The most that's read from one pipe before every other has had its turn.

@@ -31,6 +31,8 @@ ScriptedPipes is Inputs {
     pipe.reads += 1
     pipe.inputs.get(turn) else :nothing
   }
+
+  fn close(edit self, checkpoint: Size) { @pipes[checkpoint] = ScriptedPipe { inputs: [] } }
 }
 
 fn text(text: Str) -> Input { :bytes(text.bytes) }
