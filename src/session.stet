@@ -29,7 +29,7 @@ const tick = 100ms
 
 // Enough to empty a pipe of 1 MB, the most that Linux gives a user, twice over. A flood never
 // runs dry, so there has to be a limit.
-const max_closing_rounds = 32
+const max_closing_reads = 32
 
 pub fn now() -> Now { Now { wall: Clock.now(), steady: Clock.monotonic() } }
 
@@ -53,47 +53,63 @@ pub fn Session.run(edit self, edit inputs: any Inputs) {
   }
 
   while not tasks.is_canceled() {
+    invariant @is_in_step()
+
     wanted = @merger.wanted(now())
     inputs.wait(wanted, tick)
-    _ = @play_round(edit inputs, wanted)
+    @play_round(edit inputs, wanted)
   }
 
   tasks.uncanceled(forever, () => {
-    // What's still in a pipe would be lost when it's closed.
-    all = List.filled_by(inputs.count(), checkpoint => Size(checkpoint))
-    for _ in 0..max_closing_rounds {
-      if not @play_round(edit inputs, all) { break }
+    started = now()
+    for checkpoint in 0..inputs.count() {
+      invariant @is_in_step()
+
+      @empty_and_close(edit inputs, checkpoint)
+      @commit()
     }
 
-    for checkpoint in all { @merger.hang_up(checkpoint, now()) }
+    @merger.advance(started)
     @commit()
     @race.sync_files()
   })
 }
 
-// Returns true if any pipe had input.
-fn Session.play_round(edit self, edit inputs: any Inputs, checkpoints: [Size]) -> Bool {
+fn Session.play_round(edit self, edit inputs: any Inputs, checkpoints: [Size]) {
   proved require @is_in_step()
   claim if succeeds { @is_in_step() }
 
   // The time is taken before the reads, so whatever had arrived by then gets its turn before the
   // feed moves on.
   started = now()
-  var had_input = false
-  for checkpoint in checkpoints {
-    match inputs.read(checkpoint, share_bytes) {
-      :bytes(bytes) => {
-        @merger.receive(checkpoint, bytes, now())
-        had_input = true
-      }
-      :hung_up => @merger.hang_up(checkpoint, now())
-      :nothing => {}
-    }
-  }
-
+  for checkpoint in checkpoints { @take_in(checkpoint, inputs.read(checkpoint, share_bytes)) }
   @merger.advance(started)
   @commit()
-  had_input
+}
+
+// What's in a pipe is lost when it's closed, so that comes straight after finding it empty.
+fn Session.empty_and_close(edit self, edit inputs: any Inputs, checkpoint: Size) {
+  proved require @is_in_step()
+  claim @is_in_step()
+
+  var input = inputs.read(checkpoint, share_bytes)
+  for _ in 1..max_closing_reads {
+    if input is :nothing { break }
+    @take_in(checkpoint, input)
+    input = inputs.read(checkpoint, share_bytes)
+  }
+
+  inputs.close(checkpoint)
+  @take_in(checkpoint, input)
+  @merger.hang_up(checkpoint, now())
+}
+
+fn Session.take_in(edit self, checkpoint: Size, input: Input) {
+  match input {
+    :bytes(bytes) => @merger.receive(checkpoint, bytes, now())
+    :hung_up => @merger.hang_up(checkpoint, now())
+    :nothing => {}
+  }
 }
 
 fn Session.commit(edit self) {

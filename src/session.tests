@@ -76,9 +76,14 @@ fn scripted_main() -> u8 {
       silent,
       lasts: 1ms,
     )
-    "full" => merge(
+    "backlog" => merge(
       ScriptedPipe { inputs: [full_pipe(1)] },
       ScriptedPipe { inputs: [:nothing, :nothing, reading(2, 0s)] },
+      lasts: 3s,
+    )
+    "full" => merge(
+      ScriptedPipe { inputs: [full_pipe(1)] },
+      ScriptedPipe { inputs: [text("\n"), :hung_up, reading(2, 0s)] },
       lasts: 1ms,
     )
     "stall" => merge(
@@ -128,11 +133,18 @@ test "a stop empties the pipes, and the next run publishes what was held" with s
   })
 }
 
-test "a stop empties the largest pipe, a share at a time" with scenarios {
+test "a long backlog is read a share at a time" with scenarios {
+  with_machine(() => {
+    expect run_command("backlog").exit_code == 0
+    expect column("feed", 2) == ["2", "1"] and column("scraps", 2) == []
+  })
+}
+
+test "a stop empties the largest pipe, and one whose writer has just changed" with scenarios {
   with_machine(() => {
     expect run_command("full").exit_code == 0
     expect run_command("idle").exit_code == 0
-    expect column("feed", 2) == ["2", "1"] and column("scraps", 2) == []
+    expect column("feed", 2) == ["1", "2"] and column("scraps", 2) == []
   })
 }
 

@@ -68,4 +68,8 @@ fn main() {
   expect_round(edit inputs, :hung_up)
   send(connect(), "back")
   expect_round(edit inputs, :bytes("back".bytes))
+
+  // A writer finds out that a closed pipe has no reader.
+  inputs.close(0)
+  if Exec.open_stream("mat", :writes) is :ok(_) { panic("a closed pipe let a writer in") }
 }
