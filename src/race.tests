@@ -106,6 +106,25 @@ test "a torn end of the journal is cut off, so that the batches after it can be 
   expect numbers("feed") == [1, 2] and numbers("late") == [3]
 }
 
+fn has_file_with(bytes: [u8]) -> Bool { Fs.files.any((_, found) => found == bytes) }
+
+test "a last batch that has been damaged isn't thrown away unnoticed" {
+  record(morning()[..1])
+  whole_size = Fs.files["race/journal"].size
+  record(morning()[1..2])
+  Fs.files["race/journal"][whole_size + 20] ^= 1
+  damaged = copy Fs.files["race/journal"][whole_size..]
+  record([])
+  expect has_file_with(damaged) and Log.lines.size == 1
+}
+
+test "a file that's named journal, and isn't one, isn't thrown away unnoticed" {
+  io.make_folders("race")
+  io.save("race/journal", "Dear diary")
+  record([])
+  expect has_file_with("Dear diary") and Log.lines.size == 1
+}
+
 test "a batch whose sync failed, and that couldn't be cut off, costs no later reading" {
   record(morning()[..1])
   var (race, ledger) = Race.open("race")
