@@ -2,6 +2,7 @@ import system { FakeDisk, FakeLog }
 import tasks
 import ./events { Event }
 import ./helpers { at, reading_event }
+import ./journal { Damaged }
 
 with Fs, Disk, FileInfo, FileControl = FakeDisk.new(), Log = FakeLog.new()
 
@@ -123,6 +124,29 @@ test "a file that's named journal, and isn't one, isn't thrown away unnoticed" {
   io.save("race/journal", "Dear diary")
   record([])
   expect has_file_with("Dear diary") and Log.lines.size == 1
+}
+
+type Damage = flip(position: Size, mask: u8) | shorten(bytes: u8) | extend(List<u8>)
+
+test "however the journal is damaged, no start destroys a byte of it" (starts: List<List<Damage>>) {
+  record(morning()[..2])
+  var set_aside = List<List<u8>>()
+  for damages in starts {
+    var before = copy Fs.files["race/journal"]
+    for damage in damages {
+      match damage {
+        :flip(position, mask) => if before.size > 0 { before[position % before.size] ^= mask }
+        :shorten(bytes) => before.truncate(max(before.size - Int(bytes), 0))
+        :extend(bytes) => before.extend(bytes)
+      }
+    }
+
+    Fs.files["race/journal"] = before
+    record([]) catch Damaged(_) {}
+    rest = before.strip_prefix(Fs.files["race/journal"]) else panic("the journal was changed")
+    if not rest.is_empty() { set_aside.push(rest) }
+    expect set_aside.all(bytes => has_file_with(bytes)) and Log.lines.size == set_aside.size
+  }
 }
 
 test "a batch whose sync failed, and that couldn't be cut off, costs no later reading" {
