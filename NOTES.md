@@ -40,6 +40,7 @@
 - Each start, and `finish`, replaces the journal with a copy, so the disk needs room for one.
 - If a stop or `finish` fails or is killed during its last sync, it leaves a file named `syncing`. The next start then replaces feed, late and scraps with copies, and `tail -F` shows them again from the top.
 - Edits to feed, late or scraps are overwritten at the next start. If one has more than the journal accounts for, or the journal is damaged before its last batch, the merger refuses to start.
+- Anything unreadable after the journal's last good batch is moved to a file named `journal.unread-…`, with a warning. After a crash, that's a batch that was never journaled. Otherwise it's damage, and its readings are missing from the results.
 
 **The results**
 - The last checkpoint is the finish. Places go by the order of finishing, and a tie shares a place. A missed checkpoint leaves an empty cell, and doesn't cost the place.

@@ -1,5 +1,6 @@
 // A race's folder. The journal is the only record, and the other files are derived from it: a line
 // is written once its event is synced, and whatever a crash left out is put back from the journal.
+import crc
 import io
 import tasks
 import ./batch { Batch }
@@ -80,8 +81,22 @@ fn Race.recover(folder: Path, observe: fn(Output)) -> (Race, Ledger) {
   })
 
   for file in files { file.check_end() }
-  log.cut_to(end)
+  set_aside_unread(folder, edit log, end)
   (Race { folder, journal: log, files, ledger: proof_only(ledger) }, ledger)
+}
+
+// Moves what follows the journal's last good batch to a file of its own. It's usually a write that
+// a crash tore, but that can't be told from damage to readings that were journaled.
+fn set_aside_unread(folder: Path, edit log: io.Appender, end: Size) {
+  var unread = List<u8>()
+  log.file.read_with(at: end, chunk => unread.extend(chunk))
+  if unread.is_empty() { return }
+
+  // The checksum keeps it from replacing other bytes that were set aside from the same place.
+  path: Path = "{folder}/journal.unread-{end}-{crc.crc32(0, unread).hex(8)}"
+  io.save(path, unread)
+  Log.line("marathon: the journal's last {unread.size} bytes can't be read, and are now in {path}")
+  log.cut_to(end)
 }
 
 // After a failure, drop the Race and open it again.
