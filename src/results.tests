@@ -81,6 +81,20 @@ test "finishers in one backlog from a bad clock are placed in the order that the
     ]
 }
 
+test "a fast clock's backlog is placed in order, even if its older part was believed" {
+  believed = Arrival {
+    checkpoint: "finish",
+    reading: Reading { time: at(141 * 60), bib: 2 },
+    received: at(140 * 60),
+  }
+
+  expect rows_after([
+    :reading(believed, none),
+    seen_by_fast_clock("finish", 1, minute: 139, received: 140),
+    seen_by_fast_clock("half", 3, minute: 139, received: 140),
+  ]) == ["1,2,,,,11:21,", "2,1,,,,11:21,finish clock_ahead", ",3,,,11:20,,half clock_ahead"]
+}
+
 // Each finisher comes `gap` minutes after the last. The reader then sends all that it has, or
 // waits.
 data Finisher { gap: Small, has_bad_clock: Bool, is_sent_at_once: Bool }
