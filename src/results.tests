@@ -1,7 +1,9 @@
 import ./events { Event }
-import ./helpers { at, reading_event }
+import ./helpers { at, now_at, reading_event }
 import ./ledger { Arrival, Ledger }
 import ./lines { Reading }
+import ./merger { Merger }
+import ./pace { Timing }
 
 // Returns the rows of the results, without the header, and with just the hours and minutes of each
 // time of day.
@@ -134,6 +136,31 @@ test "a bad clock never puts a runner level with or ahead of one who finished ea
       }
     }
   }
+}
+
+type ErrorChoice = Int where 0 <= it <= 7
+const clock_errors = [0s, 30s, 61s, 90s, 3m, 10m, 1h, -25h]
+
+// The merger decides which readings to believe here, so one backlog can have both kinds.
+test "whatever its steady error, a clock's finishers are placed in the order that they finished" (
+  finishers: List<(Small, Bool)>,
+  error: ErrorChoice,
+) {
+  timing = Timing { wait: 10s, max_lag: 1m, max_ahead: 1m, max_age: 24h }
+  var merger = Merger.new(["start", "half", "finish"], timing, Ledger.new(), now_at(0))
+  var second = 0, backlog = ""
+  for i, (gap, is_sent_at_once) in finishers {
+    second += 1 + gap * 10
+    backlog.add("{at(second) + clock_errors[error]} {finishers.size - i}\n")
+    if is_sent_at_once or i == finishers.size - 1 {
+      merger.receive(2, replace(edit backlog, ""), now_at(second))
+      merger.advance(now_at(second))
+    }
+  }
+
+  rows = rows_after(merger.batch.events)
+  expect rows.size == finishers.size
+  for i, row in rows { expect row.starts_with("{i + 1},{finishers.size - i},") }
 }
 
 test "crossing the finish before the start isn't a finish" {
