@@ -45,6 +45,6 @@
 **The results**
 - The last checkpoint is the finish. Places go by the order of finishing, and a tie shares a place. A missed checkpoint leaves an empty cell, and doesn't cost the place.
 - A runner's time at a checkpoint is the earliest that isn't before their time at an earlier checkpoint, whether it was in the feed or too late for it. If there are only earlier ones, the cell is empty and the notes say `out_of_order`.
-- A bad clock's reading counts only if there's no other that's in order, and then at the time that it was received. That can cost the runner places, and give them to runners who were timed by a good clock.
+- A bad clock's reading counts only if there's no other that's in order, and then at the time that it was received, or at the latest believed time that its checkpoint had sent by then, if that's later. That can cost the runner places, and give them to runners who were timed by a good clock.
 - A bad clock's readings that were received together are placed in the order of that clock's times. If a runner has several among them, the last counts.
 - The latest run gives the order of the course. A checkpoint that it left out stays after the one that it used to follow.

@@ -23,7 +23,29 @@ fn Sighting.rank(self) -> Rank {
   Rank { time: @time, is_estimate: @is_estimate(), stamp: @stamp }
 }
 
-pub type Results { course: List<Text> = [], runners: Map<Bib, List<Sighting>> = Map() }
+// A reading that was believed, though its time was later than its arrival.
+data Lead { received: Moment, time: Moment }
+
+// The older part of a fast clock's backlog is believed, and the rest mustn't be placed before that.
+// So a bad clock's reading can't count as earlier than one that its checkpoint had already sent.
+type Floor { steps: List<Lead> }  // in order by both fields
+
+fn Floor.of(leads: [Lead]) -> Floor {
+  var steps = leads.sorted_by(lead => lead.received)
+  for i in 1..steps.size { steps[i].time = max(steps[i].time, steps[i - 1].time) }
+  Floor { steps }
+}
+
+fn Floor.raise(self, received: Moment) -> Moment {
+  count = @steps.partition_point(step => step.received <= received)
+  if count == 0 { received } else { max(received, @steps[count - 1].time) }
+}
+
+pub type Results {
+  course: List<Text> = [],
+  runners: Map<Bib, List<Sighting>> = Map(),
+  leads: Map<Text, List<Lead>> = Map(),  // by checkpoint
+}
 
 pub fn Results.new() -> Results { Results {} }
 
@@ -41,7 +63,13 @@ pub fn Results.add(edit self, output: Output) {
 fn Results.add_entry(edit self, entry: Entry, late: LateReason?) {
   stamp = entry.time()
   var sighting = Sighting { checkpoint: entry.arrival.checkpoint, time: stamp, stamp, late }
-  if sighting.is_estimate() { sighting.time = entry.arrival.received }
+  received = entry.arrival.received
+  if sighting.is_estimate() {
+    sighting.time = received
+  } else if stamp > received {
+    @leads.get_or_insert(sighting.checkpoint, []).push(Lead { received, time: stamp })
+  }
+
   @runners.get_or_insert(entry.arrival.reading.bib, []).push(sighting)
 }
 
@@ -65,12 +93,15 @@ data Row {
   notes: List<Text> = [],
 }
 
-fn Row.of(bib: Bib, sightings: [Sighting], course: [Text]) -> Row {
+fn Row.of(bib: Bib, sightings: [Sighting], course: [Text], floors: [Floor]) -> Row {
   claim result.bib == bib and result.times.size == course.size
 
   var row = Row { bib }, previous: Moment? = none
-  for name in course {
-    here = sightings.filter(sighting => sighting.checkpoint == name)
+  for position, name in course {
+    var here = sightings.filter(sighting => sighting.checkpoint == name)
+    for edit sighting in here {
+      if sighting.is_estimate() { sighting.time = floors[position].raise(sighting.time) }
+    }
 
     // A runner who warms up across the finish line hasn't finished.
     in_order = here.filter(sighting => sighting.time >= (previous else sighting.time))
@@ -100,7 +131,8 @@ fn Results.rows(self) -> List<Row> {
     any row in result { row.bib == bib }
   }
 
-  var rows = @runners.map((bib, sightings) => Row.of(bib, sightings, @course))
+  floors = @course.map(name => Floor.of(@leads.get(name) else []))
+  var rows = @runners.map((bib, sightings) => Row.of(bib, sightings, @course, floors))
   rows.sort_by(row => (row.rank is none, row.rank else Rank {}, row.bib))
   rows
 }
