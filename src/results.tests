@@ -199,6 +199,25 @@ test "the latest run gives the order, and keeps the checkpoints that it left out
   expect merge_courses(["finish", "start"], ["start", "finish"]) == ["start", "finish"]
 }
 
+// Returns the results of one runner, who was seen at these checkpoints an hour apart.
+fn csv_after_runs(runs: List<List<Text>>, seen_at: List<Text>) -> Text {
+  var ledger = Ledger.new(), output = Output { courses: runs }
+  for hour, name in seen_at {
+    seen(name, 1, minute: hour * 60).apply(edit ledger, edit output)
+  }
+
+  output.feed = ledger.publish(at(100_000))
+  var results = Results.new()
+  results.add(output)
+  results.csv()
+}
+
+test "a pipe's name that was mistyped at a restart doesn't become the finish" {
+  runs: List<List<Text>> = [["start", "finish"], ["start", "finsh"], ["start", "finish"]]
+  expect csv_after_runs(runs, seen_at: ["start", "finish"])
+    == "place,bib,elapsed,start,finish,notes\n1,1,1:00:00.000,{at(0)},{at(3600)},\n"
+}
+
 type Mat = start | half | finish
 type Small = Int where 0 <= it <= 4
 
