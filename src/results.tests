@@ -218,6 +218,35 @@ test "a pipe's name that was mistyped at a restart doesn't become the finish" {
     == "place,bib,elapsed,start,finish,notes\n1,1,1:00:00.000,{at(0)},{at(3600)},\n"
 }
 
+// A run reads some of the pipes. If a name is mistyped, it's started again with the right one.
+data Restart { left_out: List<Mat>, mistyped: Mat? }
+
+test "restarts that leave out or mistype pipes don't change the results" (
+  mistyped_at_first: Mat?,
+  restarts: List<Restart>,
+) {
+  var runs = List<List<Text>>()
+  for restart in [Restart { left_out: [], mistyped: mistyped_at_first }] + restarts {
+    mats = Mat.all.filter(mat => not restart.left_out.has(mat))
+    runs.push(mats.map(mat => if restart.mistyped == mat { "{mat.name}x" } else { "{mat.name}" }))
+    runs.push(mats.map(mat => "{mat.name}"))
+  }
+
+  course: List<Text> = ["start", "half", "finish"]
+  expect csv_after_runs(runs, seen_at: course) == csv_after_runs([course], seen_at: course)
+}
+
+test "a dead checkpoint stays in the course if a smaller run leaves it out" {
+  runs: List<List<Text>> = [["start", "half", "finish"], ["half", "finish"], ["half"]]
+  expect csv_after_runs(runs, seen_at: ["half"])
+    == "place,bib,elapsed,start,half,finish,notes\n,1,,,{at(0)},,\n"
+}
+
+test "a checkpoint with readings stays in the course if another takes its pipe's place" {
+  expect csv_after_runs([["start", "half"], ["half", "finish"]], seen_at: ["start", "finish"])
+    == "place,bib,elapsed,start,half,finish,notes\n1,1,1:00:00.000,{at(0)},,{at(3600)},\n"
+}
+
 type Mat = start | half | finish
 type Small = Int where 0 <= it <= 4
 
