@@ -48,3 +48,4 @@
 - A bad clock's reading counts only if there's no other that's in order, and then at the time that it was received, or at the latest believed time that its checkpoint had sent by then, if that's later. That can cost the runner places, and give them to runners who were timed by a good clock.
 - A bad clock's readings that were received together are placed in the order of that clock's times. If a runner has several among them, the last counts.
 - The latest run gives the order of the course. A checkpoint that it left out stays after the one that it used to follow.
+- A checkpoint that has no readings is taken for a mistyped name, and dropped from the course, if a later run with at least as many pipes left it out.

@@ -42,7 +42,8 @@ fn Floor.raise(self, received: Moment) -> Moment {
 }
 
 pub type Results {
-  course: List<Text> = [],
+  runs: List<List<Text>> = [],  // each run's checkpoints
+  heard: Set<Text> = Set(),     // the checkpoints that have readings
   runners: Map<Bib, List<Sighting>> = Map(),
   leads: Map<Text, List<Lead>> = Map(),  // by checkpoint
 }
@@ -55,7 +56,7 @@ pub fn Results.add(edit self, output: Output) {
   claim every late in output.late { @runners.has(late.entry.arrival.reading.bib) }
   claim every bib, _ in old @runners { @runners.has(bib) }
 
-  for names in output.courses { @course = merge_courses(@course, names) }
+  @runs.extend(output.courses)
   for entry in output.feed { @add_entry(entry, none) }
   for late in output.late { @add_entry(late.entry, late.reason) }
 }
@@ -70,7 +71,25 @@ fn Results.add_entry(edit self, entry: Entry, late: LateReason?) {
     @leads.get_or_insert(sighting.checkpoint, []).push(Lead { received, time: stamp })
   }
 
+  @heard.add(sighting.checkpoint)
   @runners.get_or_insert(entry.arrival.reading.bib, []).push(sighting)
+}
+
+fn Results.course(self) -> List<Text> {
+  var course = List<Text>()
+  for names in @runs {
+    course = merge_courses(course, names.filter(name => not @is_mistyped(name)))
+  }
+
+  course
+}
+
+// It has no readings, and a later run had another pipe in its place. A smaller run doesn't show
+// that, since a dead start or finish mustn't give way to the checkpoint next to it.
+fn Results.is_mistyped(self, name: Str) -> Bool {
+  if @heard.has(name) { return false }
+  last = @runs.find_last_where(names => names.has(name)) else panic("a run named it")
+  @runs[last + 1..].any(names => names.size >= @runs[last].size)
 }
 
 // The latest run gives the order. A checkpoint that it left out stays after the one that it
@@ -125,22 +144,23 @@ fn Row.of(bib: Bib, sightings: [Sighting], course: [Text], floors: [Floor]) -> R
 }
 
 // Returns a row for each runner: the finishers in the order that they finished, and then the rest.
-fn Results.rows(self) -> List<Row> {
+fn Results.rows(self, course: [Text]) -> List<Row> {
   claim result.size == @runners.size
   claim every bib, _ in @runners {
     any row in result { row.bib == bib }
   }
 
-  floors = @course.map(name => Floor.of(@leads.get(name) else []))
-  var rows = @runners.map((bib, sightings) => Row.of(bib, sightings, @course, floors))
+  floors = course.map(name => Floor.of(@leads.get(name) else []))
+  var rows = @runners.map((bib, sightings) => Row.of(bib, sightings, course, floors))
   rows.sort_by(row => (row.rank is none, row.rank else Rank {}, row.bib))
   rows
 }
 
 pub fn Results.csv(self) -> Text {
-  rows = @rows()
+  course = @course()
+  rows = @rows(course)
   header: List<Text> = ["place", "bib", "elapsed"]
-  var csv = "{(header + @course).join(",")},notes\n", place = 1
+  var csv = "{(header + course).join(",")},notes\n", place = 1
   for index, row in rows {
     if index > 0 and row.rank != rows[index - 1].rank { place = index + 1 }
     shown_place = if row.rank is none { "" } else { "{place}" }
