@@ -75,3 +75,9 @@ stop_merger
 ln -s start alias
 if "$PROGRAM" run race start alias 2> second; then echo "one pipe was read twice"; exit 1; fi
 grep -q 'same pipe' second
+
+# The same goes for a name that's changed during a run.
+start_merger start finish
+ln -sf start finish
+wait_for grep -q 'finish.* same pipe' log
+stop_merger
