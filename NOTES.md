@@ -31,7 +31,7 @@
 - A line without its newline is never a reading. A writer that reconnects has to begin with a whole line, since a lone newline could complete the last writer's part of one.
 - A line of over 1,024 bytes is a scrap, and only that much of it is kept. As with any line, a whole reading at its end counts, since it's taken for the next writer's.
 - A checkpoint may send 500,000 lines at once, and 2,000 a second after that. Beyond that its writer is made to wait, and nothing is dropped.
-- A pipe that's removed or replaced is picked up within about a second, once the old one has been emptied. A line that was unfinished there is a scrap.
+- A pipe that's removed or replaced is picked up within about a second, once the old one has been emptied. A line that was unfinished there is a scrap. A name that leads to another checkpoint's pipe isn't followed, and gets a warning.
 - A stop reads what's in each pipe, up to 2 MB, and closes it at once, so that a writer finds no reader. A pipe gives its writer no receipt, so a line that's written in the instant between the two can be lost, and so can whatever a crash finds unjournaled.
 
 **The files**

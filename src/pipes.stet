@@ -35,12 +35,7 @@ pub OpenError is Shown {
 pub fn Pipes.open(paths: [Path]) -> Pipes {
   var pipes = List<Pipe>()
   for path in paths {
-    reader = Reader.open(path)
-    if pipes.any(pipe => pipe.is_reading(reader.stat)) {
-      fail OpenError.named_twice(path.display())
-    }
-
-    pipes.push(Pipe { path, reader })
+    pipes.push(Pipe { path, reader: Reader.open(path, pipes, pipes.size) })
   }
 
   Pipes { pipes, next_check: Clock.monotonic() + check_interval }
@@ -52,7 +47,7 @@ pub Pipes is Inputs {
   fn wait(edit self, checkpoints: [Size], limit: Duration) {
     if Clock.monotonic() >= @next_check {
       @next_check = Clock.monotonic() + check_interval
-      for edit pipe in @pipes { pipe.check_name() }
+      for edit pipe in @pipes { pipe.has_lost_name = not pipe.has_name() }
     }
 
     streams = checkpoints.filter_map(checkpoint => @pipes[checkpoint].reader?.stream.id())
@@ -64,20 +59,38 @@ pub Pipes is Inputs {
   }
 
   fn read(edit self, checkpoint: Size, max_bytes: Size) -> Input {
-    @pipes[checkpoint].read(max_bytes)
+    reader = @pipes[checkpoint].reader else return @follow_name(checkpoint)
+    var bytes = List<u8>()
+    bytes.reserve(max_bytes)
+    match Net.read_some(reader.stream, edit bytes, max_bytes) {
+      :ok(_) => if bytes.is_empty() { @follow_name(checkpoint) } else { :bytes(bytes) }
+      :closed | :broken => {
+        // A pipe whose writers have left stays ready to read until it's opened anew.
+        reopened = @reopen(checkpoint)
+        @pipes[checkpoint].reader = reopened
+        :hung_up
+      }
+    }
   }
 
   fn close(edit self, checkpoint: Size) { @pipes[checkpoint].reader = none }
 }
 
-// Creates the pipe if it's missing.
-fn Reader.open(path: Path) -> Reader {
+// Creates the pipe if it's missing. It's refused if it's another checkpoint's, since each would get
+// some of its lines.
+fn Reader.open(path: Path, pipes: [Pipe], checkpoint: Size) -> Reader {
   if io.stat(path) is none {
     file_details.make_pipe(path, 0o666) catch io.Error { reason: :exists, .. } {}
   }
 
   stat = io.stat(path) else fail io.error(path, :missing)
   if stat.kind is not :pipe { fail OpenError.not_a_pipe(path.display()) }
+  for index, other in pipes {
+    if index != checkpoint and other.is_reading(stat) and other.has_name() {
+      fail OpenError.named_twice(path.display())
+    }
+  }
+
   match Exec.open_stream(path, :reads) {
     :ok(stream) => Reader { stream, stat }
     :failed(reason) => fail io.error(path, reason)
@@ -88,47 +101,34 @@ fn Pipe.is_reading(self, stat: io.Stat) -> Bool {
   @reader is some(reader) and reader.stat.is_same_file(stat)
 }
 
-fn Pipe.read(edit self, max_bytes: Size) -> Input {
-  reader = @reader else return @follow_name()
-  var bytes = List<u8>()
-  bytes.reserve(max_bytes)
-  match Net.read_some(reader.stream, edit bytes, max_bytes) {
-    :ok(_) => if bytes.is_empty() { @follow_name() } else { :bytes(bytes) }
-    :closed | :broken => {
-      // A pipe whose writers have left stays ready to read until it's opened anew.
-      @reader = @reopen()
-      :hung_up
-    }
-  }
-}
-
-fn Pipe.check_name(edit self) {
+// Its path still leads to the pipe that's being read.
+fn Pipe.has_name(self) -> Bool {
   stat = io.stat(@path) catch _ { none }  // Reopening reports the cause.
-  @has_lost_name = not (stat is some(found) and @is_reading(found))
+  stat is some(found) and @is_reading(found)
 }
 
 // Moves to the pipe that has the name now. Whatever is in the old one is lost, so call this only
 // right after finding it empty. Until there's a new pipe the old one stays open, since a writer may
 // still have it.
-fn Pipe.follow_name(edit self) -> Input {
-  if not @has_lost_name { return :nothing }
-  @reader = @reopen() else return :nothing
+fn Pipes.follow_name(edit self, checkpoint: Size) -> Input {
+  if not @pipes[checkpoint].has_lost_name { return :nothing }
+  reopened = @reopen(checkpoint) else return :nothing
+  @pipes[checkpoint].reader = reopened
   :hung_up
 }
 
 // The old reader is still open during this, so the pipe keeps its contents, and a writer never
 // finds it without a reader. One broken checkpoint mustn't stop the race, so it only warns.
-fn Pipe.reopen(edit self) -> Reader? {
-  @has_lost_name = false  // If this fails, the next check asks for another try.
-  reader = Reader.open(@path) catch e {
-    if not @has_warned {
+fn Pipes.reopen(edit self, checkpoint: Size) -> Reader? {
+  @pipes[checkpoint].has_lost_name = false  // If this fails, the next check asks for another try.
+  reader = Reader.open(@pipes[checkpoint].path, @pipes, checkpoint) catch e {
+    if not replace(edit @pipes[checkpoint].has_warned, true) {
       Log.line("marathon: {e}. It will be tried again every second")
     }
 
-    @has_warned = true
     return none
   }
 
-  @has_warned = false
+  @pipes[checkpoint].has_warned = false
   reader
 }
