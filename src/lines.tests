@@ -15,6 +15,11 @@ test "a line is a reading or a heartbeat, and blank ones are skipped" {
   expect split("2027-03-01T10:00:05.25+01:00  01042\n") == [reading()]
 }
 
+test "a time may be in lower case, or have a space as `date --rfc-3339` prints it" {
+  time = each("2027-03-01t09:00:05.250z", "2027-03-01 09:00:05.250000000+00:00")
+  expect split("{time} 1042\n{time}\n") == [reading(), :heartbeat(moment())]
+}
+
 test "any other line is kept as a scrap" {
   text = each(
     "hello",
