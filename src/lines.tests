@@ -73,15 +73,33 @@ test "a writer that vanishes in a line that's too long doesn't cost the next its
 }
 
 // A writer sends a line, or only some of one. The merger may or may not see that it has left.
-type LinePrefix = Int where 0 <= it <= 44
-data Writer { bib: Bib, vanishes_after: LinePrefix?, has_offset: Bool, is_seen_to_leave: Bool }
+type LinePrefix = Int where 0 <= it <= 56
 
-// Their parts can't add up to a line that's too long.
+table Separator | text: Str {
+  upper         | "T"
+  lower         | "t"
+  space         | " "
+}
+
+table TimeOfDay | text: Str {
+  utc           | "09:00:05.250Z"
+  lower         | "09:00:05.250z"
+  east          | "10:00:05.25+01:00"
+  west          | "04:00:05.250000000-05:00"
+}
+
+data Writer {
+  separator: Separator,
+  time: TimeOfDay,
+  bib: Bib,
+  vanishes_after: LinePrefix?,
+  is_seen_to_leave: Bool,
+}
 
 test "however writers vanish, the readings are exactly the whole lines" (writers: List<Writer>) {
   var splitter = Splitter.new(), messages = List<Message>(), whole = List<Message>()
   for writer in writers {
-    text = "{if writer.has_offset { "2027-03-01T10:00:05.25+01:00" } else { stamp }} {writer.bib}"
+    text = "2027-03-01{writer.separator.text}{writer.time.text} {writer.bib}"
     if writer.vanishes_after is some(size) {
       messages.append(splitter.push(text.first_bytes(size)))
     } else {
