@@ -66,20 +66,27 @@ fn Splitter.extend(edit self, piece: [u8]) -> Scrap? {
 fn parse_line(untrimmed: [u8]) -> List<Message> {
   line = untrimmed.trim()
   if line.is_empty() { return [] }
-  if line.find_last('T') is some(date_end) and date_end >= date_bytes {
-    start = date_end - date_bytes
-    if parse_message(line[start..]) is some(message) {
-      if start == 0 { return [message] }
-      return [:scrap(Scrap { reason: :cut_off, bytes: line[..start] }), message]
-    }
+  if find_last_date(line) is some(start) and parse_message(line[start..]) is some(message) {
+    if start == 0 { return [message] }
+    return [:scrap(Scrap { reason: :cut_off, bytes: line[..start] }), message]
   }
 
   [:scrap(Scrap { reason: :unreadable, bytes: line })]
 }
 
+// Nothing else in a whole line has a date's two dashes.
+fn find_last_date(line: [u8]) -> Size? {
+  for start in reverse 0..line.size {
+    if line[start..] is [_, _, _, _, '-', _, _, '-', ..] { return start }
+  }
+
+  none
+}
+
 fn parse_message(line: [u8]) -> Message? {
-  (stamp, rest) = line.cut(' ')
-  moment = try time.parse(stamp)
+  // The date may be followed by a space, which is part of the time.
+  (time_of_day, rest) = (try line.slice(date_bytes + 1, line.size)).cut(' ')
+  moment = try time.parse(line[..date_bytes + 1 + time_of_day.size])
   digits = rest else return :heartbeat(moment)
   number = try digits.trim().parse_digits(10)
   :reading(Reading { time: moment, bib: try Bib.of(number) })
