@@ -31,6 +31,11 @@ fn release_held(edit ledger: Ledger, now: Moment) -> Batch {
 
 // It's safe to repeat, as after another run has brought in a reader's backlog.
 pub fn finish(folder: Path) -> Summary {
+  // The results are only saved once the journal has no reading held.
+  claim before Results.csv(_) {
+    any Race.commit(_, batch) returned _ { batch.after.held.size == 0 }
+  }
+
   var results = Results.new(), summary = Summary {}
   var (race, ledger) = Race.open_existing(folder, output => {
     results.add(output)

@@ -51,7 +51,23 @@ pub fn Merger.receive(edit self, checkpoint: Size, bytes: [u8], now: Now) {
   claim @ledger.published == old @ledger.published
   claim @leaves_others_alone(old self, checkpoint)
 
-  for message in @checkpoints[checkpoint].splitter.push(bytes) { @handle(checkpoint, message, now) }
+  // The bytes are parsed, and every message in them is handled, and no other.
+  claim Splitter.push(chunk: bytes) called
+  claim after Splitter.push(_, _) returned messages {
+    Merger.handle.calls.size == messages.size and every message in messages {
+      Merger.handle(checkpoint: checkpoint, message: message) called
+    }
+  }
+
+  messages = @checkpoints[checkpoint].splitter.push(bytes)
+  for index, message in messages {
+    invariant Merger.handle.calls.size == index
+    invariant every done in messages[..index] {
+      Merger.handle(checkpoint: checkpoint, message: done) called
+    }
+
+    @handle(checkpoint, message, now)
+  }
 }
 
 pub fn Merger.hang_up(edit self, checkpoint: Size, now: Now) {

@@ -52,7 +52,7 @@ pub fn Race.open_existing(folder: Path, observe: fn(Output)) -> (Race, Ledger) {
 // Returns the journal once all of it is durable. The last run may have been killed before it
 // synced, or after a sync had failed. What that lost still reads back, and only a copy saves it.
 fn open_journal(folder: Path) -> io.Appender {
-  claim if succeeds { io.copy_file returned _ }
+  claim if succeeds { io.copy_file(durable: true) returned _ }
 
   path: Path = "{folder}/journal"
   {
