@@ -65,7 +65,9 @@ fn merge(folder: Path, paths: [Path], names: [Text], timing: Timing) {
   }
 
   claim before Race.sync_files(_) {
-    every checkpoint in 0..paths.size { Pipes.close(checkpoint: checkpoint) called }
+    every Session.empty_and_close(_, _, emptied) returned _ {
+      Pipes.close(checkpoint: emptied) called
+    }
   }
 
   // The race is locked first, so that a second merger never touches the pipes.

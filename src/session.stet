@@ -60,19 +60,32 @@ pub fn Session.run(edit self, edit inputs: any Inputs) {
     @play_round(edit inputs, wanted)
   }
 
-  tasks.uncanceled(forever, () => {
-    started = now()
-    for checkpoint in 0..inputs.count() {
-      invariant @is_in_step()
+  tasks.uncanceled(forever, () => @stop(edit inputs))
+}
 
-      @empty_and_close(edit inputs, checkpoint)
-      @commit()
+fn Session.stop(edit self, edit inputs: any Inputs) {
+  proved require @is_in_step()
+  claim if succeeds { @is_in_step() and @merger.batch.events.is_empty() }
+
+  // Every pipe is closed before the last sync, which may be slow.
+  claim before Race.sync_files(_) {
+    every checkpoint in 0..(old inputs).count() {
+      Session.empty_and_close(checkpoint: checkpoint) called
     }
+  }
 
-    @merger.advance(started)
+  started = now()
+  for checkpoint in 0..inputs.count() {
+    invariant @is_in_step()
+    invariant every done in 0..checkpoint { Session.empty_and_close(checkpoint: done) called }
+
+    @empty_and_close(edit inputs, checkpoint)
     @commit()
-    @race.sync_files()
-  })
+  }
+
+  @merger.advance(started)
+  @commit()
+  @race.sync_files()
 }
 
 fn Session.play_round(edit self, edit inputs: any Inputs, checkpoints: [Size]) {
