@@ -1,11 +1,16 @@
 # Notes
 
 ## Open questions
+- **Should a line carry its own check?** If a writer vanishes inside a bib, and the next one begins with a bare newline before the merger has seen the first one leave, the part of a bib is published as a runner. A pipe doesn't show where writers change, so only the format can prevent that, with bibs of a fixed width or a mark at the line's end. For now, a writer has to begin with a whole line, and a pipe may only have one writer at a time.
+- **Should the merger be told the gun time?** It isn't, so a runner who warms up across the start and then the finish is placed by the warm-up, with no note, unless a checkpoint between them has a time. So is one who warms up across the finish and has no good time at any earlier checkpoint. Check the top of the results for impossible times.
+- **Should a clock that's hours slow count as a bad one?** Up to `--max-age` it can't be told from a backlog, so its times are taken as they are. If the finish is in the wrong time zone, its times may all be before the start, and then nobody gets a place. The alternative is a default near the race's length, which would take an old backlog for a bad clock's. Set `--max-age` before the race, since a reading is only judged once.
+- **Should the finish outrank an earlier checkpoint that contradicts it?** It doesn't, since a crossing of the finish before that checkpoint may not be a finish. So if a mat 35 seconds from the finish is 50 seconds fast, the runners that it saw get `out_of_order` and no place.
+- **Should the course be given once, and not by each run?** A run can't show where a new checkpoint belongs among those that it leaves out, so `run race half` makes `half` the finish if no earlier run named it. A short run that names every pipe in order mends that.
 - **Whose clock is right?** The spec names no official clock. The merger takes its own machine's, since that's the timekeeper's. If that one is wrong, readings go to the late file as clock faults, and none is lost.
 - **What do the readers write?** The spec gives no format. A line is the time and then the bib, since with the bib first, half a line and the next whole one would join into another runner's bib.
-- **How should a bad clock's finishers be placed?** The spec leaves it to the builder. They're placed by when their readings were received, since a clock that's been reset has no single error to correct. That's fair among them if the reader sends oldest first and its clock isn't set back within one backlog, but their times are too late, and a warm-up across the finish that's received after the start counts as a finish. Each such row has a note, and should be checked by hand against the late file.
+- **How should a bad clock's finishers be placed?** The spec leaves it to the builder. They're placed by when their readings were received, since a clock that's been reset has no single error to correct. That's fair among them if the reader sends oldest first and its clock isn't set back within one backlog, but their times are too late, and a warm-up across the finish that's received after the start counts as a finish. Each such row has a note, and should be checked by hand against the late file. But the part of a fast clock's backlog that's older than its error looks believable, and counts at its wrong times, with no note.
 - **Should `finish` wait for a fast clock's readings?** It doesn't, since that could take as long as `--max-ahead` with no pipe being read. They go to the late file, so the announcer never sees them.
-- **Must a finisher have started?** A missed checkpoint doesn't cost the place. So a runner who warms up across the finish, and has no good time at any earlier checkpoint, is placed by the warm-up.
+- **May a warning be dropped?** None is, so if standard error is blocked, as by Ctrl-S, the next warning pauses the whole merger until it's read.
 
 ## Rules that must always hold
 1. Every journaled reading ends up in the feed or the late file exactly once, even after a crash.
@@ -13,14 +18,14 @@
 3. A reading is held until the other checkpoints have passed its time or the wait is up, and no checkpoint can hold it forever.
 4. One checkpoint with a wildly wrong clock can't make the others' readings late.
 5. A checkpoint that floods its pipe never keeps the others from being read.
-6. A writer that vanishes mid-line never produces a false reading, or costs the next writer a true one.
+6. A writer that vanishes mid-line never produces a false reading, or costs the next writer a true one, if that one begins with a whole line.
 7. No runner is left out of the final results because a reading came late.
 
 ## Other rules
 **The feed**
 - Readings with the same time go in the order that they arrived. A reading is too late only if it's before the feed's last one.
 - A checkpoint has passed a time once it has sent that time or a later one.
-- A reading's wait starts when it arrives, or at its own time if that's later. A restart begins the waits again.
+- A reading's wait starts when it arrives, or at its own time if that's later. It's cut short only when a later reading's wait is up. A restart begins the waits again.
 - A run with only one pipe holds a reading until this machine's clock has reached it, since there's no other checkpoint to hold a fast clock back.
 - A checkpoint is quiet if it has sent nothing that the feed could use for a whole wait.
 - A clock that's slow by less than `--max-age` looks like a backlog. It can delay the feed by `--max-lag`, and its readings then count as `too_late`, at the times that it gave.
@@ -28,8 +33,9 @@
 - `finish` doesn't wait for any checkpoint, and never takes the feed past this machine's clock. A held reading whose time hasn't come goes to the late file as `still_ahead`, and counts in the results at the time that it gave.
 
 **The pipes**
-- A line without its newline is never a reading. A writer that reconnects has to begin with a whole line, since a lone newline could complete the last writer's part of one.
+- A line without its newline is never a reading.
 - A line of over 1,024 bytes is a scrap, and only that much of it is kept. As with any line, a whole reading at its end counts, since it's taken for the next writer's.
+- Nothing else may read the pipes. A merger for another folder, such as a rehearsal's that was left running, would take some of the readings.
 - A checkpoint may send 500,000 lines at once, and 2,000 a second after that. Beyond that its writer is made to wait, and nothing is dropped.
 - A pipe that's removed or replaced is picked up within about a second, once the old one has been emptied. A line that was unfinished there is a scrap. A name that leads to another checkpoint's pipe isn't followed, and gets a warning.
 - A stop reads what's in each pipe, up to 2 MB, and closes it at once, so that a writer finds no reader. A pipe gives its writer no receipt, so a line that's written in the instant between the two can be lost, and so can whatever a crash finds unjournaled.

@@ -14,9 +14,9 @@ Build it with `stet release -o out/marathon`. Name a folder for the race, and th
     out/marathon finish race
     cat race/feed race/late race/results.csv
 
-The announcer follows the feed with `tail -F race/feed`. Ctrl-C or SIGTERM stops the merger, and after a stop or a crash the same command carries on. `finish` publishes the readings that are still held, up to the present moment, and saves the results.
+The announcer follows the feed with `tail -F race/feed`. Ctrl-C or SIGTERM stops the merger, and after a stop or a crash the same command carries on. Send its warnings to a file with `2>> log` if the terminal may be paused, since it waits for them to be written. `finish` publishes the readings that are still held, up to the present moment, and saves the results.
 
-A reader writes a line of `TIME BIB` for each runner, with the time in RFC 3339. A line with only the time is a heartbeat, which saves the feed from waiting for a checkpoint that has no runners.
+A reader writes a line of `TIME BIB` for each runner, with the time in RFC 3339, which may have a space in place of its T. A line with only the time is a heartbeat, which saves the feed from waiting for a checkpoint that has no runners.
 
 | File | What it has |
 |-|-|
@@ -51,6 +51,7 @@ These proofs stop short of the bytes on disk. Turning readings into text, framin
 - A running merger only moves the feed past a checkpoint to times that are a whole wait ago, whatever the others send. A reading with a believable time is late only if the feed has passed it. So during a run, no other clock can make a reading late if it's in order and is read within the wait.
 - A run only takes the feed past this machine's clock if it has two or more checkpoints, and all of them have passed that time. `finish` never does. It doesn't wait for anyone, though, so a reading that was taken before it and is sent after it may be too late.
 - A time beyond `--max-ahead` or `--max-age` is never held for the feed, starts no wait, and doesn't count as its checkpoint's progress.
+- The limit that the waits put on the feed only moves to a reading whose own wait is up, counting from both its arrival and its time. That each reading's wait is started, and that the feed keeps to that limit, is only tested.
 - When the merger checks what's due, it publishes every reading that all the checkpoints and this machine's clock have passed.
 
 These proofs take the options and the time as they're passed in. That the right ones are passed, and that every round checks what's due, is only tested.
@@ -58,6 +59,7 @@ These proofs take the options and the time as they're passed in. That the right 
 **Pipes and results**
 - What one checkpoint sends doesn't touch another's allowance, progress or unfinished line, and only a checkpoint that has spent its own allowance is left off the list to be read. That each pipe then gets its turn is only tested.
 - Every reading that's parsed is recorded as it was sent, and a hang-up never makes one. The parsing is only tested.
+- A stop closes each pipe with no commit after its last read of it, and before the last sync. That it takes every pipe, and empties it first, is only tested.
 - The results have a row for every runner in the feed and late readings that they're given. That they're given all of them, and the times, the places and the CSV text, are only tested.
 
 ## What's only tested
@@ -66,8 +68,10 @@ These proofs take the options and the time as they're passed in. That the right 
 - That a stall in the middle of a round makes no prompt reading late.
 - That a flood can't starve the other pipes or quickly fill the disk, and that a stop empties a full pipe of 1 MB.
 - That each option reaches its rule, in the built program.
-- Torn lines, and reopened and replaced pipes.
-- That a bad clock's finisher is never placed level with or ahead of an earlier finisher, if its error is steady and its reader sends oldest first. NOTES.md says where this stops.
+- Torn lines, and reopened, replaced and swapped pipes.
+- That no start destroys a byte of a damaged journal.
+- That restarts which leave out pipes, or mistype one and are then corrected, don't change the results.
+- That a bad clock's finisher is never placed level with or ahead of an earlier finisher, if its error is steady and its reader sends oldest first, even if some of its readings were believed. NOTES.md says where this stops.
 
 ## What's checked as it runs
 - Each batch's checksum when the journal is read, and that the feed, late and scraps files match the journal at every start.
