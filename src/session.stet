@@ -53,6 +53,7 @@ pub fn Session.run(edit self, edit inputs: any Inputs) {
   }
 
   while not tasks.is_canceled() {
+    // `merge`'s claim about the last sync needs this.
     invariant @is_in_step()
 
     wanted = @merger.wanted(now())
@@ -76,6 +77,7 @@ fn Session.stop(edit self, edit inputs: any Inputs) {
 
   started = now()
   for checkpoint in 0..inputs.count() {
+    // These are for the claims that every pipe is closed before the last sync.
     invariant @is_in_step()
     invariant every done in 0..checkpoint { Session.empty_and_close(checkpoint: done) called }
 
