@@ -74,6 +74,9 @@ pub fn Merger.hang_up(edit self, checkpoint: Size, now: Now) {
   // What a writer leaves unfinished is never a reading.
   claim identical(@ledger, old @ledger) and identical(@pace, old @pace)
 
+  // Nor does it cost another checkpoint its allowance or its unfinished line.
+  claim @leaves_others_alone(old self, checkpoint)
+
   if @checkpoints[checkpoint].splitter.hang_up() is some(scrap) {
     @handle(checkpoint, :scrap(scrap), now)
   }

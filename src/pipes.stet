@@ -73,7 +73,11 @@ pub Pipes is Inputs {
     }
   }
 
-  fn close(edit self, checkpoint: Size) { @pipes[checkpoint].reader = none }
+  fn close(edit self, checkpoint: Size) {
+    claim @pipes[checkpoint].reader is none  // Dropping a reader closes its stream.
+
+    @pipes[checkpoint].reader = none
+  }
 }
 
 // Creates the pipe if it's missing. It's refused if it's another checkpoint's, since each would get
