@@ -86,6 +86,11 @@ fn scripted_main() -> u8 {
       ScriptedPipe { inputs: [text("\n"), :hung_up, reading(2, 0s)] },
       lasts: 1ms,
     )
+    "never_dry" => merge(
+      ScriptedPipe { inputs: List.filled_by(100, bib => reading(bib, 0s)) },
+      silent,
+      lasts: 1ms,
+    )
     "stall" => merge(
       ScriptedPipe { inputs: [reading(1, 10ms)], is_empty_until: Clock.now() + 290ms },
       ScriptedPipe { inputs: [reading(2, 0s)], stalled_read: 1 },
@@ -145,6 +150,15 @@ test "a stop empties the largest pipe, and one whose writer has just changed" wi
     expect run_command("full").exit_code == 0
     expect run_command("idle").exit_code == 0
     expect column("feed", 2) == ["1", "2"] and column("scraps", 2) == []
+  })
+}
+
+// The last round takes one reading, and each of the stop's reads takes another.
+test "a stop that gives up on a busy pipe still journals all that it read there" with scenarios {
+  with_machine(() => {
+    expect run_command("never_dry").exit_code == 0
+    expect run_command("idle").exit_code == 0
+    expect column("feed", 2) == List.filled_by(1 + max_closing_reads, bib => "{bib}")
   })
 }
 
