@@ -2,7 +2,7 @@
 
 ## Open questions
 - **Should a line carry its own check?** If a writer vanishes inside a bib, and the next one begins with a bare newline before the merger has seen the first one leave, the part of a bib is published as a runner. A pipe doesn't show where writers change, so only the format can prevent that, with bibs of a fixed width or a mark at the line's end. For now, a writer has to begin with a whole line, and a pipe may only have one writer at a time.
-- **Should the merger be told the gun time?** It isn't, so a runner who warms up across the start and then the finish is placed by the warm-up, with no note, unless a checkpoint between them has a time. So is one who warms up across the finish and has no good time at any earlier checkpoint. Check the top of the results for impossible times.
+- **Should the merger be told the gun time?** It isn't, so a runner who warms up across the start and then the finish is placed by the warm-up, with no note, unless a checkpoint between them has a time. So is one who warms up across the finish and has no good time at any earlier checkpoint. A warm-up across the start alone costs no place, but the elapsed time counts from it. Check the top of the results for impossible times.
 - **Should a clock that's hours slow count as a bad one?** Up to `--max-age` it can't be told from a backlog, so its times are taken as they are. If the finish is in the wrong time zone, its times may all be before the start, and then nobody gets a place. The alternative is a default near the race's length, which would take an old backlog for a bad clock's. Set `--max-age` before the race, since a reading is only judged once.
 - **Should the finish outrank an earlier checkpoint that contradicts it?** It doesn't, since a crossing of the finish before that checkpoint may not be a finish. So if a mat 35 seconds from the finish is 50 seconds fast, the runners that it saw get `out_of_order` and no place.
 - **Should the course be given once, and not by each run?** A run can't show where a new checkpoint belongs among those that it leaves out, so `run race half` makes `half` the finish if no earlier run named it. A short run that names every pipe in order mends that.
@@ -10,6 +10,7 @@
 - **What do the readers write?** The spec gives no format. A line is the time and then the bib, since with the bib first, half a line and the next whole one would join into another runner's bib.
 - **How should a bad clock's finishers be placed?** The spec leaves it to the builder. They're placed by when their readings were received, since a clock that's been reset has no single error to correct. That's fair among them if the reader sends oldest first and its clock isn't set back within one backlog, but their times are too late, and a warm-up across the finish that's received after the start counts as a finish. Each such row has a note, and should be checked by hand against the late file. But the part of a fast clock's backlog that's older than its error looks believable, and counts at its wrong times, with no note.
 - **Should `finish` wait for a fast clock's readings?** It doesn't, since that could take as long as `--max-ahead` with no pipe being read. They go to the late file, so the announcer never sees them.
+- **Should a running merger put back a feed that's removed or replaced?** It doesn't notice until it stops, so if someone saves over the feed from an editor, the announcer sees nothing new until a restart. No reading is lost. The alternative is to check the names every second, as for the pipes.
 - **May a warning be dropped?** None is, so if standard error is blocked, as by Ctrl-S, the next warning pauses the whole merger until it's read.
 
 ## Rules that must always hold

@@ -57,9 +57,9 @@ These proofs stop short of the bytes on disk. Turning readings into text, framin
 These proofs take the options and the time as they're passed in. That the right ones are passed, and that every round checks what's due, is only tested.
 
 **Pipes and results**
-- What one checkpoint sends doesn't touch another's allowance, progress or unfinished line, and only a checkpoint that has spent its own allowance is left off the list to be read. That each pipe then gets its turn is only tested.
+- What one checkpoint sends doesn't touch another's allowance, progress or unfinished line, and neither does its hanging up. Only a checkpoint that has spent its own allowance is left off the list to be read. How an allowance is spent and earned back, and that each pipe on the list gets its turn, are only tested.
 - Every reading that's parsed is recorded as it was sent, and a hang-up never makes one. The parsing is only tested.
-- A stop closes each pipe with no commit after its last read of it, and before the last sync. That it takes every pipe, and empties it first, is only tested.
+- A stop closes each pipe with no commit after its last read of it, and before the last sync. That it takes every pipe, empties it first and takes in all that it read is only tested.
 - The results have a row for every runner in the feed and late readings that they're given. That they're given all of them, and the times, the places and the CSV text, are only tested.
 
 ## What's only tested
