@@ -1,5 +1,10 @@
 // These tests run the real main on a simulated machine. The scripts in test/ use real pipes.
-import server/scenarios { run_command }
+import time
+import server/scenarios { main_host, read_file, run_command }
+import ./batch { Batch }
+import ./events { Event }
+import ./ledger { Arrival }
+import ./lines { Bib, Reading }
 
 fn with_tool(scene: fn()) {
   scenarios.run(main, autostart: false, files: [("notes", "")], scene)
@@ -28,5 +33,45 @@ test "a race that was never run can't be finished" with scenarios {
 test "an ordinary file isn't taken for a pipe" with scenarios {
   with_tool(() => {
     expect is_refused("run race notes", 1, `"notes" isn't a named pipe`)
+  })
+}
+
+fn seen(checkpoint: Str, bib: Bib, time_of_day: Str) -> Event {
+  moment = time.parse("2026-10-04T{time_of_day}Z") else panic("that isn't a time")
+  :reading(Arrival { checkpoint, reading: Reading { time: moment, bib }, received: moment }, none)
+}
+
+// Bib 9 warms up across both mats, before the gun at 08:00. Every reading is still held.
+fn journal_warm_up() {
+  main_host().run_function(() => {
+    {
+      var (race, ledger) = Race.open("race")
+      history: List<Event> = [
+        :course(["start", "finish"]),
+        seen("start", 9, "07:40:00"),
+        seen("finish", 9, "07:41:40"),
+        seen("start", 1, "08:00:00"),
+        seen("start", 9, "08:00:10"),
+        seen("finish", 1, "10:20:00"),
+        seen("finish", 9, "10:30:00"),
+      ]
+
+      race.commit(Batch.replay(history, edit ledger))
+    } catch e {
+      panic("{e}")
+    }
+  })
+}
+
+test "a warm-up before the gun doesn't win the race" with scenarios {
+  with_tool(() => {
+    journal_warm_up()
+    expect run_command("finish race --gun 2026-10-04T08:00:00Z").exit_code == 0
+    expect read_file("race/results.csv") == """
+      place,bib,elapsed,start,finish,notes
+      1,1,2:20:00.000,2026-10-04T08:00:00.000Z,2026-10-04T10:20:00.000Z,
+      2,9,2:29:50.000,2026-10-04T08:00:10.000Z,2026-10-04T10:30:00.000Z,
+
+      """
   })
 }
