@@ -30,9 +30,9 @@ fn release_held(edit ledger: Ledger, now: Moment) -> Batch {
 }
 
 // It's safe to repeat, as after another run has brought in a reader's backlog.
-pub fn finish(folder: Path) -> Summary {
+pub fn finish(folder: Path, gun: Moment?) -> Summary {
   // The results are only saved once the journal has no reading held.
-  claim before Results.csv(_) {
+  claim before Results.csv(_, _) {
     any Race.commit(_, batch) returned _ { batch.after.held.size == 0 }
   }
 
@@ -48,6 +48,6 @@ pub fn finish(folder: Path) -> Summary {
   race.commit(batch)
 
   race.sync_files()
-  io.save("{folder}/results.csv", results.csv())
+  io.save("{folder}/results.csv", results.csv(gun))
   summary
 }

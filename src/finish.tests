@@ -27,7 +27,7 @@ fn scripted_main() -> u8 {
         reading_event("finish", bib: 6, second: 12),
       ])
       "prompt" => commit_run([reading_event("finish", bib: 5, second: 11)])
-      else => Console.print("{finish("race")}")
+      else => Console.print("{finish("race", gun: none)}")
     }
 
     0

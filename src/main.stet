@@ -1,10 +1,11 @@
 // marathon run RACE PIPE...
-// marathon finish RACE
+// marathon finish RACE [--gun TIME]
 //
 // Merges the readings from the checkpoints' named pipes into one feed, in the folder RACE.
 import cli
 import io
 import sockets
+import time
 import ./finish
 import ./merger { Merger }
 import ./pace { Span, Timing }
@@ -15,7 +16,7 @@ import ./session { Session }
 // Merges the readings from a race's checkpoints into one feed, in time order.
 type Command =
   | run(race: cli.File, pipes: PipeFiles, Run)  // read the pipes, in course order, until stopped
-  | finish(race: cli.File)  // publish what's still held, and save RACE/results.csv
+  | finish(race: cli.File, Finish)  // publish what's still held, and save RACE/results.csv
 
 Command is cli.Cli
 
@@ -27,6 +28,12 @@ data Run {
 }
 
 Run is cli.Cli
+
+data Finish {
+  gun: time.Timestamp?,  // when the race began, in RFC 3339. Earlier readings give no time or place
+}
+
+Finish is cli.Cli { gun as "--gun TIME" }
 
 type PipeFiles = List<cli.File> where it.size > 0
 
@@ -94,8 +101,14 @@ fn run(folder: Path, paths: [Path], options: Run) -> u8 {
   exit_code
 }
 
-fn finish_race(folder: Path) -> u8 {
-  summary = finish.finish(folder) catch e { return io.report(1, "marathon: {e}") }
+fn finish_race(folder: Path, options: Finish) -> u8 {
+  gun = options.gun?.moment()
+  now = Clock.now()
+  if gun is some(fired) and fired > now {
+    return cli.report(cli.invalid("marathon", "--gun is later than this machine's clock, {now}"))
+  }
+
+  summary = finish.finish(folder, gun) catch e { return io.report(1, "marathon: {e}") }
   Console.print("in the feed: {summary.in_feed}, late: {summary.late}, scraps: {summary.scraps}")
   0
 }
@@ -104,6 +117,6 @@ fn main() -> u8 {
   command = cli.read<Command>("marathon") catch e { return cli.report(e) }
   match command {
     :run(race, files, options) => run(race.path(), files.map(file => file.path()), options)
-    :finish(race) => finish_race(race.path())
+    :finish(race, options) => finish_race(race.path(), options)
   }
 }

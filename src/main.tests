@@ -1,6 +1,6 @@
 // These tests run the real main on a simulated machine. The scripts in test/ use real pipes.
 import time
-import server/scenarios { main_host, read_file, run_command }
+import server/scenarios { CommandResult, main_host, read_file, run_command, write_file }
 import ./batch { Batch }
 import ./events { Event }
 import ./ledger { Arrival }
@@ -73,5 +73,35 @@ test "a warm-up before the gun doesn't win the race" with scenarios {
       2,9,2:29:50.000,2026-10-04T08:00:10.000Z,2026-10-04T10:30:00.000Z,
 
       """
+  })
+}
+
+test "a gun time may be any RFC 3339 time up to now, and only a race can be given one"
+    with scenarios {
+  with_tool(() => {
+    write_file("race/journal", "")
+    for option in [
+      "--gun 2026-10-04T08:00:00Z",
+      "",
+      "--gun 2026-10-04T10:00:00.250+02:00",
+      "--gun '2026-10-04 08:00:00z'",
+      "--gun {Clock.now()}",
+    ] {
+      expect run_command("finish race {option}")
+        == CommandResult { stdout: "in the feed: 0, late: 0, scraps: 0\n" }
+    }
+
+    expect is_refused("finish nowhere --gun 2026-10-04T08:00:00Z", 1, "journal")
+  })
+}
+
+test "a gun time that can't be read, or hasn't come, changes nothing" with scenarios {
+  with_tool(() => {
+    journal_warm_up()
+    before = main_host().edit_disk(disk => copy disk.files)
+    for gun in ["08:00", "2026-10-04T08:00:00", "2099-01-01T08:00:00Z", "{Clock.now() + 1s}"] {
+      expect is_refused("finish race --gun {gun}", 2, "--gun")
+      expect main_host().edit_disk(disk => copy disk.files) == before
+    }
   })
 }

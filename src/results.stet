@@ -112,8 +112,16 @@ data Row {
   notes: List<Text> = [],
 }
 
-fn Row.of(bib: Bib, sightings: [Sighting], course: [Text], floors: [Floor]) -> Row {
+// None of its times comes from before `start`, and nor does its place.
+spec fn Row.is_timed_from(self, start: Moment) -> Bool {
+  (every time in @times {
+    if time is some(moment) { moment >= start }
+  }) and if @rank is some(rank) { rank.time >= start }
+}
+
+fn Row.of(bib: Bib, sightings: [Sighting], course: [Text], floors: [Floor], gun: Moment?) -> Row {
   claim result.bib == bib and result.times.size == course.size
+  claim if gun is some(fired) { result.is_timed_from(fired) }
 
   var row = Row { bib }, previous: Moment? = none
   for position, name in course {
@@ -144,21 +152,25 @@ fn Row.of(bib: Bib, sightings: [Sighting], course: [Text], floors: [Floor]) -> R
 }
 
 // Returns a row for each runner: the finishers in the order that they finished, and then the rest.
-fn Results.rows(self, course: [Text]) -> List<Row> {
+fn Results.rows(self, course: [Text], gun: Moment?) -> List<Row> {
   claim result.size == @runners.size
   claim every bib, _ in @runners {
     any row in result { row.bib == bib }
   }
 
+  claim if gun is some(fired) {
+    every row in result { row.is_timed_from(fired) }
+  }
+
   floors = course.map(name => Floor.of(@leads.get(name) else []))
-  var rows = @runners.map((bib, sightings) => Row.of(bib, sightings, course, floors))
+  var rows = @runners.map((bib, sightings) => Row.of(bib, sightings, course, floors, gun))
   rows.sort_by(row => (row.rank is none, row.rank else Rank {}, row.bib))
   rows
 }
 
-pub fn Results.csv(self) -> Text {
+pub fn Results.csv(self, gun: Moment?) -> Text {
   course = @course()
-  rows = @rows(course)
+  rows = @rows(course, gun)
   header: List<Text> = ["place", "bib", "elapsed"]
   var csv = "{(header + course).join(",")},notes\n", place = 1
   for index, row in rows {

@@ -7,13 +7,16 @@ import ./pace { Timing }
 
 // Returns the rows of the results, without the header, and with just the hours and minutes of each
 // time of day.
-fn rows_after(history: [Event]) -> List<Text> {
+fn rows_after(history: [Event], gun: Moment? = none) -> List<Text> {
   var ledger = Ledger.new(), output = Output { courses: [["start", "half", "finish"]] }
   for event in history + [:publish(at(100_000))] { event.apply(edit ledger, edit output) }
   var results = Results.new()
   results.add(output)
-  lines =
-    results.csv().replace("2027-03-01T", "").replace(":00.000Z", "").lines().map(line => copy line)
+  lines = results.csv(gun)
+    .replace("2027-03-01T", "")
+    .replace(":00.000Z", "")
+    .lines()
+    .map(line => copy line)
   expect lines[0] == "place,bib,elapsed,start,half,finish,notes"
   copy lines[1..]
 }
@@ -209,7 +212,7 @@ fn csv_after_runs(runs: List<List<Text>>, seen_at: List<Text>) -> Text {
   output.feed = ledger.publish(at(100_000))
   var results = Results.new()
   results.add(output)
-  results.csv()
+  results.csv(gun: none)
 }
 
 test "a pipe's name that was mistyped at a restart doesn't become the finish" {
@@ -257,4 +260,45 @@ test "lateness changes nobody's times or place" (passes: List<(Mat, Small, Small
   expect prompt_rows.size == Set.of(passes.map(pass => pass.1)).size
   expect rows_after(hurried).map(row => copy row.cut_last(',').0)
     == prompt_rows.map(row => copy row.cut_last(',').0)
+}
+
+// A reading that counts at `minute`. A bad clock's stamp may be on either side of the gun.
+data Pass { mat: Mat, bib: Small, minute: Small, bad_stamp: Small?, moves_feed: Bool }
+
+fn Pass.events(self) -> List<Event> {
+  reading = Reading { time: at((@bad_stamp else @minute) * 60), bib: @bib }
+  arrival = Arrival { checkpoint: @mat.name, reading, received: at(@minute * 60) }
+  event: Event = :reading(arrival, if @bad_stamp is none { none } else { :clock_ahead })
+  if @moves_feed { [event, :publish(at(100_000))] } else { [event] }
+}
+
+fn row_of(bib: Bib, rows: [Text]) -> Text? {
+  rows.first_where(row => row.split(',').get(1) == "{bib}")
+}
+
+fn notes_with(word: Str, row: Str) -> List<Text> {
+  notes = row.cut_last(',').1 else ""
+  notes.split(';').filter(note => note.contains(word)).map(note => copy note.trim())
+}
+
+test "with a gun time, the results are as if nobody had warmed up, but for rows and notes" (
+  passes: List<Pass>,
+  gun: Small,
+) {
+  rows = rows_after(passes.flat_map(pass => pass.events()), gun: at(gun * 60))
+  raced = passes.filter(pass => pass.minute >= gun)
+  raced_rows = rows_after(raced.flat_map(pass => pass.events()))
+  bibs = Set.of(passes.map(pass => pass.bib))
+  expect rows.size == bibs.size
+  for bib in bibs {
+    row = row_of(bib, rows) else panic("bib {bib} has no row")
+    raced_row = row_of(bib, raced_rows) else ",{bib},,,,,"
+    expect row.cut_last(',').0 == raced_row.cut_last(',').0
+    expect notes_with("out_of_order", row) == notes_with("out_of_order", raced_row)
+    expect notes_with("before_gun", row) == Mat.all.filter_map(mat => {
+      here = passes.filter(pass => pass.bib == bib and pass.mat == mat)
+      latest = try here.map(pass => pass.minute).max()
+      if latest < gun { "{mat.name} before_gun 09:0{latest}" } else { none }
+    })
+  }
 }
