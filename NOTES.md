@@ -2,7 +2,6 @@
 
 ## Open questions
 - **Should a line carry its own check?** If a writer vanishes inside a bib, and the next one begins with a bare newline before the merger has seen the first one leave, the part of a bib is published as a runner. A pipe doesn't show where writers change, so only the format can prevent that, with bibs of a fixed width or a mark at the line's end. For now, a writer has to begin with a whole line, and a pipe may only have one writer at a time.
-- **Should the merger be told the gun time?** It isn't, so a runner who warms up across the start and then the finish is placed by the warm-up, with no note, unless a checkpoint between them has a time. So is one who warms up across the finish and has no good time at any earlier checkpoint. A warm-up across the start alone costs no place, but the elapsed time counts from it. Check the top of the results for impossible times.
 - **Should a clock that's hours slow count as a bad one?** Up to `--max-age` it can't be told from a backlog, so its times are taken as they are. If the finish is in the wrong time zone, its times may all be before the start, and then nobody gets a place. The alternative is a default near the race's length, which would take an old backlog for a bad clock's. Set `--max-age` before the race, since a reading is only judged once.
 - **Should the finish outrank an earlier checkpoint that contradicts it?** It doesn't, since a crossing of the finish before that checkpoint may not be a finish. So if a mat 35 seconds from the finish is 50 seconds fast, the runners that it saw get `out_of_order` and no place.
 - **Should the course be given once, and not by each run?** A run can't show where a new checkpoint belongs among those that it leaves out, so `run race half` makes `half` the finish if no earlier run named it. A short run that names every pipe in order mends that.
@@ -21,6 +20,7 @@
 5. A checkpoint that floods its pipe never keeps the others from being read.
 6. A writer that vanishes mid-line never produces a false reading, or costs the next writer a true one, if that one begins with a whole line.
 7. No runner is left out of the final results because a reading came late.
+8. With a gun time, no time or place in the results comes from before it, and no runner loses their row.
 
 ## Other rules
 **The feed**
@@ -52,6 +52,9 @@
 **The results**
 - The last checkpoint is the finish. Places go by the order of finishing, and a tie shares a place. A missed checkpoint leaves an empty cell, and doesn't cost the place.
 - A runner's time at a checkpoint is the earliest that isn't before their time at an earlier checkpoint, whether it was in the feed or too late for it. If there are only earlier ones, the cell is empty and the notes say `out_of_order`.
+- With `--gun`, a reading from before the gun gives no time or place, and puts no other out of order. One at exactly the gun counts. A bad clock's reading is judged by the time that it counts at, and not by its stamp.
+- If all of a runner's readings at a checkpoint are before the gun, it's a missed checkpoint, and the notes say `CHECKPOINT before_gun TIME`, with the latest of them.
+- A gun time that can't be read, or is later than this machine's clock, is a bad command line, and nothing is changed.
 - A bad clock's reading counts only if there's no other that's in order, and then at the time that it was received, or at the latest believed time that its checkpoint had sent by then, if that's later. That can cost the runner places, and give them to runners who were timed by a good clock.
 - A bad clock's readings that were received together are placed in the order of that clock's times. If a runner has several among them, the last counts.
 - The latest run gives the order of the course. A checkpoint that it left out stays after the one that it used to follow.

@@ -16,6 +16,8 @@ Build it with `stet release -o out/marathon`. Name a folder for the race, and th
 
 The announcer follows the feed with `tail -F race/feed`. Ctrl-C or SIGTERM stops the merger, and after a stop or a crash the same command carries on. Send its warnings to a file with `2>> log` if the terminal may be paused, since it waits for them to be written. `finish` publishes the readings that are still held, up to the present moment, and saves the results.
 
+Give `finish` the gun time in RFC 3339, as in `finish race --gun 2026-10-04T08:00:00Z`, so that readings from before it give no time or place. Without it, a runner who warms up across the mats can be timed and placed by the warm-up. It only changes results.csv and isn't remembered, so give it each time.
+
 A reader writes a line of `TIME BIB` for each runner, with the time in RFC 3339, which may have a space in place of its T. A line with only the time is a heartbeat, which saves the feed from waiting for a checkpoint that has no runners.
 
 | File | What it has |
@@ -23,7 +25,7 @@ A reader writes a line of `TIME BIB` for each runner, with the time in RFC 3339,
 | feed | `TIME CHECKPOINT BIB #NUMBER`. Readings are numbered as they're journaled |
 | late | The same, and then `too_late`, `clock_ahead`, `clock_behind` or `still_ahead`, and when it was received |
 | scraps | Lines that were `cut_off`, `unreadable` or `too_long`, to be made out by hand |
-| results.csv | Each runner's place, elapsed time and time at each checkpoint, with notes on any late reading that was used |
+| results.csv | Each runner's place, elapsed time and time at each checkpoint, with notes on any late reading that was used, and on a checkpoint whose readings were `before_gun` or `out_of_order` |
 | journal | The record that the others are rebuilt from. It's the one to back up |
 
 | Option | Default | What it sets |
@@ -60,7 +62,8 @@ These proofs take the options and the time as they're passed in. That the right 
 - What one checkpoint sends doesn't touch another's allowance, progress or unfinished line, and neither does its hanging up. Only a checkpoint that has spent its own allowance is left off the list to be read. How an allowance is spent and earned back, and that each pipe on the list gets its turn, are only tested.
 - Every reading that's parsed is recorded as it was sent, and a hang-up never makes one. The parsing is only tested.
 - A stop closes each pipe with no commit after its last read of it, and before the last sync. That it takes every pipe, empties it first and takes in all that it read is only tested.
-- The results have a row for every runner in the feed and late readings that they're given. That they're given all of them, and the times, the places and the CSV text, are only tested.
+- The results have a row for every runner in the feed and late readings that they're given. That they're given all of them, and which times and places they get, and the CSV text, are only tested.
+- With a gun time, no row has a time from before it, or is ranked by one. That the gun is passed in, that later readings still count, and the notes are only tested.
 
 ## What's only tested
 - That the files have each reading exactly once after a crash: with simulated kills, power cuts and disk faults, and with real kills among several writers.

@@ -123,15 +123,20 @@ fn Row.of(bib: Bib, sightings: [Sighting], course: [Text], floors: [Floor], gun:
   claim result.bib == bib and result.times.size == course.size
   claim if gun is some(fired) { result.is_timed_from(fired) }
 
-  var row = Row { bib }, previous: Moment? = none
+  // A time can't be before the gun, or before the runner's time at an earlier checkpoint.
+  var row = Row { bib }, earliest = gun
   for position, name in course {
+    invariant if gun is some(fired) {
+      row.is_timed_from(fired) and earliest is some(time) and time >= fired
+    }
+
     var here = sightings.filter(sighting => sighting.checkpoint == name)
     for edit sighting in here {
       if sighting.is_estimate() { sighting.time = floors[position].raise(sighting.time) }
     }
 
     // A runner who warms up across the finish line hasn't finished.
-    in_order = here.filter(sighting => sighting.time >= (previous else sighting.time))
+    in_order = here.filter(sighting => sighting.time >= (earliest else sighting.time))
 
     // A bad clock's warm-up can't be told from the real thing, so the last in a backlog counts.
     best = in_order.min_by(sighting => {
@@ -141,10 +146,11 @@ fn Row.of(bib: Bib, sightings: [Sighting], course: [Text], floors: [Floor], gun:
     row.times.push(best?.time)
     row.rank = best?.rank()
     if best is some(chosen) {
-      if not chosen.is_estimate() { previous = chosen.time }
+      if not chosen.is_estimate() { earliest = chosen.time }
       if chosen.late is some(reason) { row.notes.push("{name} {reason.name}") }
     } else if here.max_by(sighting => sighting.time) is some(last) {
-      row.notes.push("{name} out_of_order {last.time}")
+      reason = if gun is some(fired) and last.time < fired { "before_gun" } else { "out_of_order" }
+      row.notes.push("{name} {reason} {last.time}")
     }
   }
 

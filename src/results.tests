@@ -302,3 +302,21 @@ test "with a gun time, the results are as if nobody had warmed up, but for rows 
     })
   }
 }
+
+test "a bad clock's reading that's raised to the gun counts, though it was received before" {
+  believed = Arrival {
+    checkpoint: "start",
+    reading: Reading { time: at(0), bib: 1 },
+    received: at(-60),
+  }
+
+  history: List<Event> = [
+    seen_by_fast_clock("start", 2, minute: -2, received: -2),
+    :reading(believed, none),
+    seen_by_fast_clock("start", 3, minute: -1, received: -1),
+    seen("finish", 2, minute: 130),
+  ]
+
+  expect rows_after(history, gun: at(0))
+    == ["1,2,,,,11:10,start before_gun 08:58", ",1,,09:00,,,", ",3,,09:00,,,start clock_ahead"]
+}
