@@ -1,6 +1,13 @@
 // These tests run the real loop and files on a simulated machine, with scripted pipes.
+import file_details
+import io
+import system { FakeDisk, FakeLog }
 import server/scenarios { read_file, run_command }
+import ./batch { Batch }
+import ./events { OutputFile }
 import ./helpers { timing }
+import ./journal
+import ./ledger { Ledger }
 import ./pace { Timing }
 
 // Each pipe gives its inputs in turn, one for each read. A flood repeats them forever.
@@ -191,4 +198,95 @@ test "whatever fails, no reading is repeated or skipped, and no line is taken ba
     expect column("feed", 0).is_sorted()
     expect (read_file("race/feed") else "").starts_with(shown.cut('\0').0)
   })
+}
+
+// What the journal says that a file has.
+fn own_lines(file: OutputFile) -> Text {
+  var ledger = Ledger.new(), lines = ""
+  _ = journal.replay(io.open("race/journal"), history => {
+    lines.add(Batch.replay(history, edit ledger).output.text(file))
+  })
+
+  lines
+}
+
+fn has_own_lines(file: OutputFile) -> Bool {
+  path: Path = "race/{file.name}"
+  io.stat_no_follow(path)?.kind == :file and io.read(path) == own_lines(file).bytes
+}
+
+type Edit =
+  | remove
+  | move_away
+  | save_copy(lost_bytes: u8)
+  | cut(lost_bytes: u8)
+  | add_line
+  | link_to_journal
+  | make_folder
+
+// Returns false if that left the file as it was.
+fn Edit.apply(self, file: OutputFile) -> Bool {
+  path: Path = "race/{file.name}"
+  lines = io.read(path)
+  match self {
+    :remove => io.remove(path)
+    :move_away => io.rename(path, "moved")
+    :save_copy(lost) => io.save(path, lines[..max(lines.size - Int(lost), 0)])
+    :cut(lost) => {
+      io.open_to_write(path).resize(max(lines.size - Int(lost), 0))
+      return lost > 0 and lines.size > 0
+    }
+    :add_line => io.open_to_write(path).add("Lunch is at one\n")
+    :link_to_journal => {
+      file_details.make_symlink("journal", at: "race/link")
+      io.rename("race/link", path)
+    }
+    :make_folder => {
+      io.remove(path)
+      io.make_folders(path)
+    }
+  }
+
+  true
+}
+
+type Edits = List<(OutputFile, Edit)> where it.size <= 4
+type Rounds = Int where 0 <= it <= 30
+
+// Each file gets a line in each of the first `busy_rounds`, and then nothing arrives.
+test "however and whenever a file is spoiled, it soon has its own lines, and a warning" (
+  edits: Edits,
+  edit_at_stop: (OutputFile, Edit),
+  busy_rounds: Rounds,
+) with Fs, Disk, FileInfo, FileControl = FakeDisk.new(), Log = FakeLog.new() {
+  inputs = List.filled_by(busy_rounds, bib => {
+    text("{Clock.now() - 1m} {bib}\n{Clock.now() + 1h} {bib}\nnoise {bib}\n")
+  })
+
+  (race, ledger) = Race.open("race")
+  var session = Session.new(race, Merger.new(["start"], timing, ledger, now()))
+  var pipes = ScriptedPipes { pipes: [ScriptedPipe { inputs }] }
+  tasks.cancel_when(
+    () => session.run(edit pipes),
+    () => {
+      {
+        _ = tasks.sleep(250ms)
+        for (file, change) in edits {
+          Log.lines.clear()
+          is_spoiled = change.apply(file)
+          _ = tasks.sleep(2s)
+          expect OutputFile.all.all(has_own_lines)
+          expect Log.lines.count(line => line.contains("race/")) == if is_spoiled { 1 } else { 0 }
+        }
+
+        _ = edit_at_stop.1.apply(edit_at_stop.0)
+      } catch e {
+        panic("{e}")
+      }
+    },
+  )
+
+  Disk.restart(0)
+  expect OutputFile.all.all(has_own_lines)
+  expect own_lines(:late).lines().size == busy_rounds
 }
