@@ -9,7 +9,6 @@
 - **What do the readers write?** The spec gives no format. A line is the time and then the bib, since with the bib first, half a line and the next whole one would join into another runner's bib.
 - **How should a bad clock's finishers be placed?** The spec leaves it to the builder. They're placed by when their readings were received, since a clock that's been reset has no single error to correct. That's fair among them if the reader sends oldest first and its clock isn't set back within one backlog, but their times are too late, and a warm-up across the finish that's received after the start counts as a finish. Each such row has a note, and should be checked by hand against the late file. But the part of a fast clock's backlog that's older than its error looks believable, and counts at its wrong times, with no note.
 - **Should `finish` wait for a fast clock's readings?** It doesn't, since that could take as long as `--max-ahead` with no pipe being read. They go to the late file, so the announcer never sees them.
-- **Should a running merger put back a feed that's removed or replaced?** It doesn't notice until it stops, so if someone saves over the feed from an editor, the announcer sees nothing new until a restart. No reading is lost. The alternative is to check the names every second, as for the pipes.
 - **May a warning be dropped?** None is, so if standard error is blocked, as by Ctrl-S, the next warning pauses the whole merger until it's read.
 
 ## Rules that must always hold
@@ -21,6 +20,7 @@
 6. A writer that vanishes mid-line never produces a false reading, or costs the next writer a true one, if that one begins with a whole line.
 7. No runner is left out of the final results because a reading came late.
 8. With a gun time, no time or place in the results comes from before it, and no runner loses their row.
+9. A file that's put back has each of its readings exactly once, in the same order.
 
 ## Other rules
 **The feed**
@@ -46,7 +46,10 @@
 - A failing disk ends the merger with exit code 1. A bad command line is 2, and a stop by signal is 0.
 - Each start, and `finish`, replaces the journal with a copy, so the disk needs room for one.
 - If a stop or `finish` fails or is killed during its last sync, it leaves a file named `syncing`. The next start then replaces feed, late and scraps with copies, and `tail -F` shows them again from the top.
-- Edits to feed, late or scraps are overwritten at the next start. If one has more than the journal accounts for, or the journal is damaged before its last batch, the merger refuses to start.
+- If feed, late or scraps is removed, replaced or changed in length during a run, there's a warning, and within two seconds its name holds its own lines again. It's a new file, so `tail -F` shows it again from the top, and what was saved there is lost.
+- If one can't be put back, as when a folder with files in it has its name, the merger warns once, carries on and keeps trying. A stop that still can't put it back exits with 1.
+- While a race is open, the disk needs room for a spare copy of feed, late and scraps.
+- Other edits to feed, late or scraps are overwritten at the next start. If one then has more than the journal accounts for, or the journal is damaged before its last batch, the merger refuses to start.
 - Anything unreadable after the journal's last good batch is moved to a file named `journal.unread-…`, with a warning. After a crash, that's a batch that was never journaled. Otherwise it's damage, and its readings are missing from the results.
 
 **The results**

@@ -14,7 +14,7 @@ Build it with `stet release -o out/marathon`. Name a folder for the race, and th
     out/marathon finish race
     cat race/feed race/late race/results.csv
 
-The announcer follows the feed with `tail -F race/feed`. Ctrl-C or SIGTERM stops the merger, and after a stop or a crash the same command carries on. Send its warnings to a file with `2>> log` if the terminal may be paused, since it waits for them to be written. `finish` publishes the readings that are still held, up to the present moment, and saves the results.
+The announcer follows the feed with `tail -F race/feed`. If you remove or save over the feed, late or scraps file during a run, the merger warns and puts it back. Ctrl-C or SIGTERM stops the merger, and after a stop or a crash the same command carries on. Send its warnings to a file with `2>> log` if the terminal may be paused, since it waits for them to be written. `finish` publishes the readings that are still held, up to the present moment, and saves the results.
 
 Give `finish` the gun time in RFC 3339, as in `finish race --gun 2026-10-04T08:00:00Z`, so that readings from before it give no time or place. Without it, a runner who warms up across the mats can be timed and placed by the warm-up. It only changes results.csv and isn't remembered, so give it each time.
 
@@ -45,9 +45,9 @@ Events are journaled in batches, and every line of the feed and the late file co
 - No reading is given to the feed after one with a later time.
 - Replaying a batch's events, from the state that the batch started in, gives the same readings to the same files, and leaves the same ones held. Its events decode as they were encoded.
 - A run and `finish` journal each batch from the state that the last one left, so none with a reading is skipped or journaled twice. A clean stop has journaled every reading that it took in, and `finish` leaves none held.
-- They write a batch's lines only after that batch has been synced to the journal. A recovery makes a durable copy of the journal before it restores any.
+- They first write a batch's lines only after that batch has been synced to the journal. A recovery makes a durable copy of the journal before it restores any.
 
-These proofs stop short of the bytes on disk. Turning readings into text, framing and reading the journal, and repairing the files are only tested.
+These proofs stop short of the bytes on disk. Turning readings into text, framing and reading the journal, and repairing the files or putting them back are only tested.
 
 **Clocks**
 - A running merger only moves the feed past a checkpoint to times that are a whole wait ago, whatever the others send. A reading with a believable time is late only if the feed has passed it. So during a run, no other clock can make a reading late if it's in order and is read within the wait.
@@ -72,6 +72,7 @@ These proofs take the options and the time as they're passed in. That the right 
 - That a flood can't starve the other pipes or quickly fill the disk, and that a stop empties a full pipe of 1 MB.
 - That each option reaches its rule, in the built program.
 - Torn lines, and reopened, replaced and swapped pipes.
+- That a file that's removed, replaced or changed in length during a run or a stop is put back, with a warning.
 - That no start destroys a byte of a damaged journal.
 - That restarts which leave out pipes, or mistype one and are then corrected, don't change the results.
 - That a bad clock's finisher is never placed level with or ahead of an earlier finisher, if its error is steady and its reader sends oldest first, even if some of its readings were believed. NOTES.md says where this stops.

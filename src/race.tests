@@ -1,3 +1,4 @@
+import file_details
 import system { FakeDisk, FakeLog }
 import tasks
 import ./events { Event }
@@ -50,12 +51,19 @@ test "a feed that's torn, garbled or missing is put back" {
   expect contents("feed") == whole
 }
 
+// The fake disk also lists files that have no name, even once they're closed.
+fn named_files() -> Map<Text, List<u8>> {
+  var files = copy Fs.files
+  files.retain((name, _) => not name.starts_with("\0"))
+  files
+}
+
 test "a journal that has lost what the feed shows is refused, and nothing is cut" {
   record(morning() + [:publish(at(9))])
   _ = Fs.files["race/journal"].pop()
-  before = copy Fs.files
+  before = named_files()
   expect record([]) fails NotJournaled { .. }
-  expect Fs.files == before
+  expect named_files() == before
 }
 
 test "a stop that comes while the race is being opened isn't a failure" {
@@ -164,11 +172,14 @@ test "a batch whose sync failed, and that couldn't be cut off, costs no later re
   expect numbers("feed") == [1, 2] and numbers("late") == [3]
 }
 
-fn sync_race() { Race.open("race").0.sync_files() }
+fn sync_race() {
+  var (race, _) = Race.open("race")
+  race.sync_files()
+}
 
 test "files whose sync failed are saved by the next run" {
   record(morning())
-  (race, _) = Race.open("race")
+  var (race, _) = Race.open("race")
   Disk.syncs_before_failure = each(0..6)
   expect race.sync_files() fails io.Error { .. }
   Disk.syncs_before_failure = none
@@ -186,4 +197,84 @@ test "a feed that syncs is never replaced, since the announcer would see it twic
   sync_race()
   record([:publish(at(9))])
   expect followed.read_all() == contents("feed").bytes
+}
+
+// Opens a race whose feed has reading 1, lets `spoil` act, and publishes reading 2.
+fn publish_after<E>(spoil: fn() fails E) -> Race {
+  record(morning())
+  var (race, ledger) = Race.open("race")
+  spoil()
+  race.commit(Batch.replay([:publish(at(9))], edit ledger))
+  race.mend_files()
+  race
+}
+
+test "a new line doesn't hide that the feed was cut, even just as it's written" {
+  is_just_before_write = each(false, true)
+  _ = publish_after(() => {
+    feed = io.open_to_write("race/feed")
+    size = feed.size()
+    feed.resize(0)
+    if is_just_before_write { Disk.size.answer_next(:ok(size)) }
+  })
+
+  expect numbers("feed") == [1, 2] and not contents("feed").has('\0') and Log.lines.size == 1
+}
+
+test "an editor that's still writing can't spoil a feed that has been put back" {
+  record(morning())
+  var (race, _) = Race.open("race")
+  whole = contents("feed")
+  editor = io.open_to_write("race/feed")
+  editor.resize(0)
+  race.mend_files()
+  editor.add("edited")
+  expect contents("feed") == whole
+}
+
+test "a feed that can't be put back gets one warning, and the race goes on until it can be" {
+  var race = publish_after(() => {
+    io.remove("race/feed")
+    io.make_folders("race/feed/photos")
+  })
+
+  race.mend_files()
+  expect Log.lines.size == 1 and Log.lines[0].contains("can't be put back")
+  expect race.sync_files() fails io.Error { reason: :not_empty, .. }
+  io.remove("race/feed/photos")
+  race.mend_files()
+  expect numbers("feed") == [1, 2] and Log.lines.size == 2
+}
+
+test "a feed that was a link from the start is left as one" {
+  io.make_folders("race")
+  io.save("race/shown", "")
+  file_details.make_symlink("shown", at: "race/feed")
+  _ = publish_after(() => {})
+  expect numbers("shown") == [1, 2] and Log.lines.is_empty()
+}
+
+test "a long feed is put back whole, with an earlier run's lines" {
+  readings = List.filled_by(4000, bib => reading_event("start", bib, second: 1))
+  var (race, ledger) = Race.open("race")
+  race.commit(Batch.replay(readings + [:publish(at(1))], edit ledger))
+  _ = take race
+  _ = publish_after(() => io.remove("race/feed"))
+  expect numbers("feed") == List.filled_by(4002, i => i + 1)
+}
+
+test "a feed that's removed during the last sync is put back, and saved" {
+  var race = publish_after(() => {})
+  synced = Disk.sync_yielding.calls.size
+  waited_syncs = each(1..=4)  // The marker takes two, and then each file takes one.
+  _ = tasks.all(
+    () => race.sync_files(),
+    () => {
+      while Disk.sync_yielding.calls.size < synced + waited_syncs { _ = tasks.sleep(10us) }
+      io.remove("race/feed", durable: false)
+    },
+  )
+
+  Disk.restart(each(0..8))
+  expect numbers("feed") == [1, 2] and Log.lines.size == 1
 }

@@ -27,6 +27,9 @@ const share_bytes = 64 << 10
 // How often the waits are checked while nothing arrives.
 const tick = 100ms
 
+// How often to look for a feed, late or scraps file that has been spoiled.
+const mend_interval = 250ms
+
 // Enough to empty a pipe of 1 MB, the most that Linux gives a user, twice over. A flood never
 // runs dry, so there has to be a limit.
 const max_closing_reads = 32
@@ -52,6 +55,7 @@ pub fn Session.run(edit self, edit inputs: any Inputs) {
     identical(@race.ledger, @merger.ledger) and @merger.batch.events.is_empty()
   }
 
+  var next_mend = Clock.monotonic()
   while not tasks.is_canceled() {
     // `merge`'s claim about the last sync needs this.
     invariant @is_in_step()
@@ -59,6 +63,10 @@ pub fn Session.run(edit self, edit inputs: any Inputs) {
     wanted = @merger.wanted(now())
     inputs.wait(wanted, tick)
     @play_round(edit inputs, wanted)
+    if Clock.monotonic() >= next_mend {
+      tasks.uncanceled(forever, () => @race.mend_files())  // A signal would make it fail.
+      next_mend = Clock.monotonic() + mend_interval
+    }
   }
 
   tasks.uncanceled(forever, () => @stop(edit inputs))

@@ -31,6 +31,10 @@ rm -r race
 start_merger backlog silent --wait 3s
 seq 505000 | sed "s/^/$(stamp -600) /" > backlog
 wait_for grep -q ' 505000 #' race/feed
+
+# A feed of that size is put back whole too.
+mv race/feed whole
+wait_for cmp -s whole race/feed
 stop_merger
 seq 505000 > expected
 cut -d ' ' -f 3 race/feed | cmp - expected
