@@ -9,7 +9,6 @@
 - **What do the readers write?** The spec gives no format. A line is the time and then the bib, since with the bib first, half a line and the next whole one would join into another runner's bib.
 - **How should a bad clock's finishers be placed?** The spec leaves it to the builder. They're placed by when their readings were received, since a clock that's been reset has no single error to correct. That's fair among them if the reader sends oldest first and its clock isn't set back within one backlog, but their times are too late, and a warm-up across the finish that's received after the start counts as a finish. Each such row has a note, and should be checked by hand against the late file. But the part of a fast clock's backlog that's older than its error looks believable, and counts at its wrong times, with no note.
 - **Should `finish` wait for a fast clock's readings?** It doesn't, since that could take as long as `--max-ahead` with no pipe being read. They go to the late file, so the announcer never sees them.
-- **May a warning be dropped?** None is, so if standard error is blocked, as by Ctrl-S, the next warning pauses the whole merger until it's read.
 
 ## Rules that must always hold
 1. Every journaled reading ends up in the feed or the late file exactly once, even after a crash.
@@ -21,6 +20,7 @@
 7. No runner is left out of the final results because a reading came late.
 8. With a gun time, no time or place in the results comes from before it, and no runner loses their row.
 9. A file that's put back has each of its readings exactly once, in the same order.
+10. No reading waits for a warning to be read.
 
 ## Other rules
 **The feed**
@@ -51,6 +51,10 @@
 - While a race is open, the disk needs room for a spare copy of feed, late and scraps.
 - Other edits to feed, late or scraps are overwritten at the next start. If one then has more than the journal accounts for, or the journal is damaged before its last batch, the merger refuses to start.
 - Anything unreadable after the journal's last good batch is moved to a file named `journal.unread-…`, with a warning. After a crash, that's a batch that was never journaled. Otherwise it's damage, and its readings are missing from the results.
+
+**Warnings**
+- While standard error is paused or full, a running merger keeps up to 1 MB of warnings for it, and drops any more. If its reader has gone, they're all dropped.
+- A stop waits up to a second for them to be read, and then exits as usual. The message of a failure that ends the merger does wait to be read, once the pipes are closed.
 
 **The results**
 - The last checkpoint is the finish. Places go by the order of finishing, and a tie shares a place. A missed checkpoint leaves an empty cell, and doesn't cost the place.

@@ -14,7 +14,7 @@ Build it with `stet release -o out/marathon`. Name a folder for the race, and th
     out/marathon finish race
     cat race/feed race/late race/results.csv
 
-The announcer follows the feed with `tail -F race/feed`. If you remove or save over the feed, late or scraps file during a run, the merger warns and puts it back. Ctrl-C or SIGTERM stops the merger, and after a stop or a crash the same command carries on. Send its warnings to a file with `2>> log` if the terminal may be paused, since it waits for them to be written. `finish` publishes the readings that are still held, up to the present moment, and saves the results.
+The announcer follows the feed with `tail -F race/feed`. If you remove or save over the feed, late or scraps file during a run, the merger warns and puts it back. Ctrl-C or SIGTERM stops the merger, and after a stop or a crash the same command carries on. Its warnings go to standard error, and are put off while that's paused or full. `finish` publishes the readings that are still held, up to the present moment, and saves the results.
 
 Give `finish` the gun time in RFC 3339, as in `finish race --gun 2026-10-04T08:00:00Z`, so that readings from before it give no time or place. Without it, a runner who warms up across the mats can be timed and placed by the warm-up. It only changes results.csv and isn't remembered, so give it each time.
 
@@ -73,6 +73,7 @@ These proofs take the options and the time as they're passed in. That the right 
 - That each option reaches its rule, in the built program.
 - Torn lines, and reopened, replaced and swapped pipes.
 - That a file that's removed, replaced or changed in length during a run or a stop is put back, with a warning.
+- That readings keep flowing after each kind of warning, while standard error is a paused terminal, or a pipe or socket that nobody reads.
 - That no start destroys a byte of a damaged journal.
 - That restarts which leave out pipes, or mistype one and are then corrected, don't change the results.
 - That a bad clock's finisher is never placed level with or ahead of an earlier finisher, if its error is steady and its reader sends oldest first, even if some of its readings were believed. NOTES.md says where this stops.

@@ -8,6 +8,7 @@ import sockets
 import time
 import ./finish
 import ./merger { Merger }
+import ./outbox { Outbox, Unsent }
 import ./pace { Span, Timing }
 import ./pipes { Pipes }
 import ./race { Race }
@@ -90,8 +91,12 @@ fn merge(folder: Path, paths: [Path], names: [Text], timing: Timing) {
 fn run(folder: Path, paths: [Path], options: Run) -> u8 {
   names = checkpoint_names(paths) catch e { return cli.report(e) }
   Run { wait, max_lag, max_ahead, max_age } = options
+  timing = Timing { wait, max_lag, max_ahead, max_age }
   (exit_code, _) = sockets.until_signal([:int, :term, :hup], stop_grace, () => {
-    merge(folder, paths, names, Timing { wait, max_lag, max_ahead, max_age }) catch e {
+    // No reading waits for a warning to be read.
+    with Log, Unsent = Outbox.new() {
+      outbox.keep_sending(() => merge(folder, paths, names, timing))
+    } catch e {
       return io.report(1, "marathon: {e}")
     }
 
