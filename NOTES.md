@@ -1,14 +1,7 @@
 # Notes
 
 ## Open questions
-- **Should a line carry its own check?** If a writer vanishes inside a bib, and the next one begins with a bare newline before the merger has seen the first one leave, the part of a bib is published as a runner. A pipe doesn't show where writers change, so only the format can prevent that, with bibs of a fixed width or a mark at the line's end. For now, a writer has to begin with a whole line, and a pipe may only have one writer at a time.
-- **Should a clock that's hours slow count as a bad one?** Up to `--max-age` it can't be told from a backlog, so its times are taken as they are. If the finish is in the wrong time zone, its times may all be before the start, and then nobody gets a place. The alternative is a default near the race's length, which would take an old backlog for a bad clock's. Set `--max-age` before the race, since a reading is only judged once.
-- **Should the finish outrank an earlier checkpoint that contradicts it?** It doesn't, since a crossing of the finish before that checkpoint may not be a finish. So if a mat 35 seconds from the finish is 50 seconds fast, the runners that it saw get `out_of_order` and no place.
-- **Should the course be given once, and not by each run?** A run can't show where a new checkpoint belongs among those that it leaves out, so `run race half` makes `half` the finish if no earlier run named it. A short run that names every pipe in order mends that.
-- **Whose clock is right?** The spec names no official clock. The merger takes its own machine's, since that's the timekeeper's. If that one is wrong, readings go to the late file as clock faults, and none is lost.
-- **What do the readers write?** The spec gives no format. A line is the time and then the bib, since with the bib first, half a line and the next whole one would join into another runner's bib.
-- **How should a bad clock's finishers be placed?** The spec leaves it to the builder. They're placed by when their readings were received, since a clock that's been reset has no single error to correct. That's fair among them if the reader sends oldest first and its clock isn't set back within one backlog, but their times are too late, and a warm-up across the finish that's received after the start counts as a finish. Each such row has a note, and should be checked by hand against the late file. But the part of a fast clock's backlog that's older than its error looks believable, and counts at its wrong times, with no note.
-- **Should `finish` wait for a fast clock's readings?** It doesn't, since that could take as long as `--max-ahead` with no pipe being read. They go to the late file, so the announcer never sees them.
+- **Is it all right that `tail -F` shows a file that's put back from the top?** The file is in order, as rule 2 asks, but the announcer's screen repeats the older lines. A follower starts again at any removal, replacement or cut, so the merger can't prevent that. Putting a new file there can make it happen once more. Mending the saved file in place would avoid that, but could overwrite a file that it's a link to, or be spoiled again by an editor that's still writing.
 
 ## Rules that must always hold
 1. Every journaled reading ends up in the feed or the late file exactly once, even after a crash.
@@ -29,12 +22,14 @@
 - A reading's wait starts when it arrives, or at its own time if that's later. It's cut short only when a later reading's wait is up. A restart begins the waits again.
 - A run with only one pipe holds a reading until this machine's clock has reached it, since there's no other checkpoint to hold a fast clock back.
 - A checkpoint is quiet if it has sent nothing that the feed could use for a whole wait.
-- A clock that's slow by less than `--max-age` looks like a backlog. It can delay the feed by `--max-lag`, and its readings then count as `too_late`, at the times that it gave.
+- This machine's clock is the right one. If it's wrong, readings go to the late file as clock faults, and none is lost. A reading is only judged once, by the options of the run that received it.
+- A clock that's slow by less than `--max-age` looks like a backlog. It can delay the feed by `--max-lag`, and its readings then count as `too_late`, at the times that it gave. So a finish in the wrong time zone may leave nobody with a place.
 - A line that's sent twice is two readings.
 - `finish` doesn't wait for any checkpoint, and never takes the feed past this machine's clock. A held reading whose time hasn't come goes to the late file as `still_ahead`, and counts in the results at the time that it gave.
 
 **The pipes**
 - A line without its newline is never a reading.
+- A pipe may only have one writer at a time.
 - A line of over 1,024 bytes is a scrap, and only that much of it is kept. As with any line, a whole reading at its end counts, since it's taken for the next writer's.
 - Nothing else may read the pipes. A merger for another folder, such as a rehearsal's that was left running, would take some of the readings.
 - A checkpoint may send 500,000 lines at once, and 2,000 a second after that. Beyond that its writer is made to wait, and nothing is dropped.
@@ -58,11 +53,12 @@
 
 **The results**
 - The last checkpoint is the finish. Places go by the order of finishing, and a tie shares a place. A missed checkpoint leaves an empty cell, and doesn't cost the place.
-- A runner's time at a checkpoint is the earliest that isn't before their time at an earlier checkpoint, whether it was in the feed or too late for it. If there are only earlier ones, the cell is empty and the notes say `out_of_order`.
+- A runner's time at a checkpoint is the earliest that isn't before their time at an earlier checkpoint, whether it was in the feed or too late for it. If there are only earlier ones, the cell is empty and the notes say `out_of_order`. That goes for the finish too, so a fast mat just before it can cost runners their places.
 - With `--gun`, a reading from before the gun gives no time or place, and puts no other out of order. One at exactly the gun counts. A bad clock's reading is judged by the time that it counts at, and not by its stamp.
 - If all of a runner's readings at a checkpoint are before the gun, it's a missed checkpoint, and the notes say `CHECKPOINT before_gun TIME`, with the latest of them.
 - A gun time that can't be read, or is later than this machine's clock, is a bad command line, and nothing is changed.
 - A bad clock's reading counts only if there's no other that's in order, and then at the time that it was received, or at the latest believed time that its checkpoint had sent by then, if that's later. That can cost the runner places, and give them to runners who were timed by a good clock.
-- A bad clock's readings that were received together are placed in the order of that clock's times. If a runner has several among them, the last counts.
+- A bad clock's readings that were received together are placed in the order of that clock's times. If a runner has several among them, the last counts. That's fair among them if the reader sends oldest first and its clock isn't set back within one backlog. But their times are too late, and a warm-up across the finish that's received after the start counts as a finish, so check each row that has such a note against the late file.
+- The part of a fast clock's backlog that's older than its error looks believable, and counts at its wrong times, with no note.
 - The latest run gives the order of the course. A checkpoint that it left out stays after the one that it used to follow.
 - A checkpoint that has no readings is taken for a mistyped name, and dropped from the course, if a later run with at least as many pipes left it out.

@@ -37,6 +37,10 @@ A reader writes a line of `TIME BIB` for each runner, with the time in RFC 3339,
 
 **Set this machine's clock before the race,** since the checkpoints' clocks are judged by it. NOTES.md has the finer rules.
 
+There are two limits to know of:
+- **A writer must begin with a whole line, or a torn bib may be published.** A pipe doesn't show where writers change. So if one vanishes inside a bib, and the next begins with a bare newline, that part of a bib can be taken for a runner's.
+- **A checkpoint that's first named in a run of its own becomes the finish,** until a run names every pipe in order. A short run is enough to mend that.
+
 ## What's proved
 Events are journaled in batches, and every line of the feed and the late file comes from one, whether in a run, in `finish` or in a recovery.
 
