@@ -1,7 +1,7 @@
 # Notes
 
 ## Open questions
-- **Is it all right that `tail -F` shows a file that's put back from the top?** The file is in order, as rule 2 asks, but the announcer's screen repeats the older lines. A follower starts again at any removal, replacement or cut, so the merger can't prevent that. Putting a new file there can make it happen once more. Mending the saved file in place would avoid that, but could overwrite a file that it's a link to, or be spoiled again by an editor that's still writing.
+- **Is it enough that rule 13 covers readings that are in order and are read within the wait,** as rule 4 does? A mistaken correction can make an old backlog look current, and the merger can't tell that from a checkpoint that has caught up. Rule 3 then has it published when its wait is up, so another checkpoint that's still further behind than `--wait` and `--max-lag` is too late for the feed. Its readings still count in the results.
 
 ## Rules that must always hold
 1. Every journaled reading ends up in the feed or the late file exactly once, even after a crash.
@@ -14,18 +14,31 @@
 8. With a gun time, no time or place in the results comes from before it, and no runner loses their row.
 9. A file that's put back has each of its readings exactly once, in the same order.
 10. No reading waits for a warning to be read.
+11. Times and places in the results depend on which correction applies to each reading, and never on whether it was given before or after the reading came.
+12. A confirmed correction survives a crash, and no correction changes, repeats or removes a line of the feed or late file.
+13. A mistaken correction can't make another checkpoint's readings late.
 
 ## Other rules
 **The feed**
 - Readings with the same time go in the order that they arrived. A reading is too late only if it's before the feed's last one.
-- A checkpoint has passed a time once it has sent that time or a later one.
+- A checkpoint has passed a time once it has sent that time or a later one, since its latest correction.
 - A reading's wait starts when it arrives, or at its own time if that's later. It's cut short only when a later reading's wait is up. A restart begins the waits again.
 - A run with only one pipe holds a reading until this machine's clock has reached it, since there's no other checkpoint to hold a fast clock back.
 - A checkpoint is quiet if it has sent nothing that the feed could use for a whole wait.
-- This machine's clock is the right one. If it's wrong, readings go to the late file as clock faults, and none is lost. A reading is only judged once, by the options of the run that received it.
-- A clock that's slow by less than `--max-age` looks like a backlog. It can delay the feed by `--max-lag`, and its readings then count as `too_late`, at the times that it gave. So a finish in the wrong time zone may leave nobody with a place.
+- This machine's clock is the right one. If it's wrong, readings go to the late file as clock faults, and none is lost. A reading is judged by the options of the run that received it: once for the feed, and again for the results if a correction has changed its time.
+- A clock that's slow by less than `--max-age` looks like a backlog. It can delay the feed by `--max-lag`, and its readings then count as `too_late`, at the times that it gave. So a finish in the wrong time zone may leave nobody with a place, until it's corrected.
 - A line that's sent twice is two readings.
 - `finish` doesn't wait for any checkpoint, and never takes the feed past this machine's clock. A held reading whose time hasn't come goes to the late file as `still_ahead`, and counts in the results at the time that it gave.
+
+**Corrections**
+- A reading or a heartbeat is corrected before any other rule judges it, so a time in these notes is a corrected one.
+- Every correction is listed as it was given, and makes its checkpoint's earlier times stop counting as passed, even if it repeats the last. It doesn't change whether the checkpoint is quiet, or any held reading's wait.
+- Any checkpoint that a run has named can be corrected, even if the present run leaves it out.
+- A negative SPAN is a bad command line. A `--from` beyond the race's next number also exits with 2, and changes nothing.
+- A correction publishes nothing. With no merger running, it opens the race as a start does, so it copies the journal, and is refused if a start would be.
+- A start or `finish` waits up to ten seconds for a `correct` or `corrections` that has the journal open. Those two wait as long for `finish`, and for each other.
+- A `correct` that gives up or is killed takes its request back, unless the merger had already begun on it. `corrections` shows which.
+- While they wait for a merger, the race's folder has files named `.request` and `.answer`. Any that a kill leaves behind are ignored.
 
 **The pipes**
 - A line without its newline is never a reading.
@@ -59,6 +72,7 @@
 - A gun time that can't be read, or is later than this machine's clock, is a bad command line, and nothing is changed.
 - A bad clock's reading counts only if there's no other that's in order, and then at the time that it was received, or at the latest believed time that its checkpoint had sent by then, if that's later. That can cost the runner places, and give them to runners who were timed by a good clock.
 - A bad clock's readings that were received together are placed in the order of that clock's times. If a runner has several among them, the last counts. That's fair among them if the reader sends oldest first and its clock isn't set back within one backlog. But their times are too late, and a warm-up across the finish that's received after the start counts as a finish, so check each row that has such a note against the late file.
-- The part of a fast clock's backlog that's older than its error looks believable, and counts at its wrong times, with no note.
+- The part of a fast clock's backlog that's older than its error looks believable, and counts at its wrong times, with no note, until the clock is corrected.
+- Only a reading that's used is noted as `corrected`. The time in a `before_gun` or `out_of_order` note is the corrected one.
 - The latest run gives the order of the course. A checkpoint that it left out stays after the one that it used to follow.
 - A checkpoint that has no readings is taken for a mistyped name, and dropped from the course, if a later run with at least as many pipes left it out.
