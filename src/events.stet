@@ -1,5 +1,6 @@
 // What the journal records, and the lines that follow from it. An event holds a decision and not
 // the settings behind it, so a replay gives the same lines under any options and at any time.
+import ./clocks { Correction }
 import ./ledger { Arrival, Entry, Late, LateReason, Ledger }
 import ./lines { Scrap }
 
@@ -9,6 +10,7 @@ pub type Event =
   | scrap(ReceivedScrap)
   | publish(through: Moment)
   | give_up  // The race was finished, so what's still held goes to the late file.
+  | correction(Correction)
 
 pub data ReceivedScrap { checkpoint: Text, scrap: Scrap, received: Moment }
 
@@ -59,13 +61,17 @@ pub fn Event.apply(self, edit ledger: Ledger, edit output: Output) {
   }
 
   match self {
-    :course(names) => output.courses.push(names)
+    :course(names) => {
+      ledger.add_checkpoints(names)
+      output.courses.push(names)
+    }
     :reading(arrival, refusal) => if ledger.admit(arrival, refusal) is some(late) {
       output.late.push(late)
     }
     :scrap(scrap) => output.scraps.push(scrap)
     :publish(through) => output.feed.append(ledger.publish(through))
     :give_up => output.late.append(ledger.give_up())
+    :correction(correction) => ledger.correct(correction)
   }
 }
 

@@ -1,4 +1,5 @@
 // Times and events for tests. A time is given as seconds after the gun.
+import ./clocks { Correction, ReadingNumber }
 import ./events { Event }
 import ./ledger { Arrival }
 import ./lines { Bib, Reading }
@@ -17,4 +18,15 @@ pub fn now_at(second: Int) -> Now {
 pub fn reading_event(checkpoint: Str, bib: Bib, second: Int) -> Event {
   reading = Reading { time: at(second), bib }
   :reading(Arrival { checkpoint, reading, received: at(second + 1) }, none)
+}
+
+// For a clock that's `error` ahead, or behind if that's negative.
+pub fn correction(checkpoint: Str, error: Duration, from: ReadingNumber = 1) -> Correction {
+  Correction {
+    id: Random.below(Int.max_value()),
+    checkpoint,
+    direction: if error < 0s { :slow } else { :fast },
+    span: error.abs(),
+    from,
+  }
 }

@@ -1,5 +1,6 @@
 // Numbers the readings, holds them, and gives each one out once: to the feed, in time order, or as
 // late. It doesn't decide when to publish, so its claims hold whatever the clocks do.
+import ./clocks { Clocks, Correction }
 import ./lines { Reading }
 
 pub data Arrival { checkpoint: Text, reading: Reading, received: Moment }
@@ -21,11 +22,15 @@ pub type Ledger {
   pub readonly count: Int = 0,
   pub readonly published: Moment? = none,  // the time of the feed's last reading
   pub readonly held: Heap<Entry> = Heap(),
+  pub readonly clocks: Clocks = Clocks.new(),  // kept here so that a replay restores them too
 }
   claim is_heap(@held.items(), comes_before)
   claim every entry in @held.items() { not @has_moved_past(entry.time()) }
 
 pub fn Ledger.new() -> Ledger { Ledger {} }
+
+pub fn Ledger.add_checkpoints(edit self, names: [Text]) { @clocks.add_checkpoints(names) }
+pub fn Ledger.correct(edit self, take correction: Correction) { @clocks.correct(correction) }
 
 // Readings with the same time stay in the order that they arrived.
 fn comes_before(a: Entry, b: Entry) -> Bool {

@@ -2,7 +2,7 @@ import file_details
 import system { FakeDisk, FakeLog }
 import tasks
 import ./events { Event }
-import ./helpers { at, reading_event }
+import ./helpers { at, correction, reading_event }
 import ./journal { Damaged }
 
 with Fs, Disk, FileInfo, FileControl = FakeDisk.new(), Log = FakeLog.new()
@@ -35,6 +35,15 @@ test "a second run carries on where the first stopped" {
   record(morning())
   record([reading_event("half", bib: 4, second: 3), :publish(at(9))])
   expect numbers("feed") == [1, 2] and numbers("late") == [3, 4]
+}
+
+test "a correction outlasts a power cut, and changes no line, even one that's still held" {
+  given = correction("start", 1h)
+  record(morning() + [:correction(given)])
+  Disk.restart(each(0..8))
+  record([:publish(at(9))])
+  expect Race.open("race").1.clocks.corrections == [given]
+  expect contents("feed") == "{at(5)} start 1 #1\n{at(9)} start 2 #2\n" and numbers("late") == [3]
 }
 
 test "a feed that's torn, garbled or missing is put back" {
