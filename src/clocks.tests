@@ -25,7 +25,7 @@ test "only the latest correction that covers a reading applies" {
 
 test "a correction that's delivered twice counts once, and one that's given twice counts twice" {
   given = correction("finish", 8s)
-  again = correction("finish", 8s)
+  again = correction("finish", 8s, id: 1)
   expect clocks_with([given, given, again]).corrections == [given, again]
 }
 

@@ -79,7 +79,7 @@ pub type OutputFile = feed | late | scraps
 
 pub fn Output.text(self, file: OutputFile) -> Text {
   lines = match file {
-    :feed => @feed.map(entry => "{describe(entry)}\n")
+    :feed => @feed.map(entry => "{describe(entry)}{line_end(entry)}")
     :late => @late.map(late_line)
     :scraps => @scraps.map(scrap_line)
   }
@@ -92,7 +92,12 @@ fn describe(entry: Entry) -> Text {
 }
 
 fn late_line(late: Late) -> Text {
-  "{describe(late.entry)} {late.reason.name} received={late.entry.arrival.received}\n"
+  entry = late.entry
+  "{describe(entry)} {late.reason.name} received={entry.arrival.received}{line_end(entry)}"
+}
+
+fn line_end(entry: Entry) -> Text {
+  if entry.arrival.stamp is some(stamp) { " stamp={stamp}\n" } else { "\n" }
 }
 
 fn scrap_line(line: ReceivedScrap) -> Text {

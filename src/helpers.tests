@@ -21,9 +21,14 @@ pub fn reading_event(checkpoint: Str, bib: Bib, second: Int) -> Event {
 }
 
 // For a clock that's `error` ahead, or behind if that's negative.
-pub fn correction(checkpoint: Str, error: Duration, from: ReadingNumber = 1) -> Correction {
+pub fn correction(
+  checkpoint: Str,
+  error: Duration,
+  from: ReadingNumber = 1,
+  id: Int = 0,
+) -> Correction {
   Correction {
-    id: Random.below(Int.max_value()),
+    id,
     checkpoint,
     direction: if error < 0s { :slow } else { :fast },
     span: error.abs(),

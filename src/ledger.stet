@@ -3,7 +3,14 @@
 import ./clocks { Clocks, Correction }
 import ./lines { Reading }
 
-pub data Arrival { checkpoint: Text, reading: Reading, received: Moment }
+pub data Arrival {
+  checkpoint: Text,
+  reading: Reading,
+  received: Moment,
+  stamp: Moment? = none,  // the time that was sent, if a correction changed it on arrival
+}
+
+pub fn Arrival.time_sent(self) -> Moment { @stamp else @reading.time }
 
 // The readings of a race are numbered from 1, in the order that they arrived.
 pub data Entry { number: Int, arrival: Arrival }

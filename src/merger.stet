@@ -1,6 +1,7 @@
 // The merger's rules, with no files or pipes: bytes and the time go in, and batches come out.
 import ./allowance { Allowance }
 import ./batch { Batch }
+import ./clocks { Correction }
 import ./events { Event, ReceivedScrap }
 import ./ledger { Arrival, Ledger }
 import ./lines { Message, Reading, Splitter }
@@ -82,6 +83,14 @@ pub fn Merger.hang_up(edit self, checkpoint: Size, now: Now) {
   }
 }
 
+// The checkpoint may be one that only an earlier run named.
+pub fn Merger.correct(edit self, correction: Correction) {
+  @record(:correction(correction))
+  if @checkpoints.find_where(checkpoint => checkpoint.name == correction.checkpoint) is some(i) {
+    @pace.forget_progress(i)
+  }
+}
+
 // Publishes the readings whose turn has come.
 pub fn Merger.advance(edit self, now: Now) {
   // The feed never moves to a time that would make a checkpoint's next reading late, if that one
@@ -117,31 +126,38 @@ spec fn Merger.leaves_others_alone(self, before: Merger, checkpoint: Size) -> Bo
 fn Merger.handle(edit self, checkpoint: Size, message: Message, now: Now) {
   claim @ledger.published == old @ledger.published
 
-  // A checkpoint is only taken to have reached a time that it has sent itself.
+  // A checkpoint is only taken to have reached a time that it has sent itself, as corrected.
   claim every i, progress in @pace.checkpoints {
     progress.reached == (old @pace).checkpoints[i].reached
       or (i == checkpoint
         and message is :reading(Reading { time, .. }) | :heartbeat(time)
-        and progress.reached == time)
+        and progress.reached == (old self).corrected(checkpoint, time))
   }
 
   // A time from a wrong clock has no say in when anything is published.
-  claim if message is :reading(Reading { time, .. }) | :heartbeat(time) {
+  claim if message is :reading(Reading { time: stamp, .. }) | :heartbeat(stamp) {
+    time = (old self).corrected(checkpoint, stamp)
     if time - now.wall > @pace.timing.max_ahead or now.wall - time > @pace.timing.max_age {
       identical(@pace, old @pace) and identical(@ledger.held, old @ledger.held)
     }
   }
 
-  // Every reading is recorded as it was sent.
-  claim if message is :reading(reading) {
+  // Every reading is recorded with its corrected time, and with the time sent if that's different.
+  claim if message is :reading(sent) {
+    time = (old self).corrected(checkpoint, sent.time)
     @batch.events.size == old @batch.events.size + 1
       and @batch.events.last() is some(:reading(arrival, _))
-      and arrival
-        == Arrival { checkpoint: @checkpoints[checkpoint].name, reading, received: now.wall }
+      and arrival == Arrival {
+        checkpoint: @checkpoints[checkpoint].name,
+        reading: Reading { time, bib: sent.bib },
+        received: now.wall,
+        stamp: if time == sent.time { none } else { sent.time },
+      }
   }
 
   // A reading with a believable time isn't late unless the feed has already passed it.
-  claim if message is :reading(Reading { time, .. }) {
+  claim if message is :reading(sent) {
+    time = (old self).corrected(checkpoint, sent.time)
     if now.wall - @pace.timing.max_age <= time <= now.wall + @pace.timing.max_ahead
         and time >= (@ledger.published else time) {
       @batch.output.late.size == old @batch.output.late.size
@@ -151,18 +167,28 @@ fn Merger.handle(edit self, checkpoint: Size, message: Message, now: Now) {
   @checkpoints[checkpoint].allowance.charge(message, now.steady)
   name = copy @checkpoints[checkpoint].name
   match message {
-    :reading(reading) => {
+    :reading(sent) => {
+      reading = Reading { ..sent, time: @corrected(checkpoint, sent.time) }
       if @is_usable(reading.time, now) {
         @pace.hear(checkpoint, reading.time, now)
         @pace.start_wait(reading.time, now)
       }
 
-      arrival = Arrival { checkpoint: name, reading, received: now.wall }
+      stamp = if reading.time == sent.time { none } else { sent.time }
+      arrival = Arrival { checkpoint: name, reading, received: now.wall, stamp }
       @record(:reading(arrival, @pace.timing.clock_fault(reading.time, now.wall)))
     }
-    :heartbeat(time) => if @is_usable(time, now) { @pace.hear(checkpoint, time, now) }
+    :heartbeat(stamp) => {
+      time = @corrected(checkpoint, stamp)
+      if @is_usable(time, now) { @pace.hear(checkpoint, time, now) }
+    }
     :scrap(scrap) => @record(:scrap(ReceivedScrap { checkpoint: name, scrap, received: now.wall }))
   }
+}
+
+// Corrects a time that has just arrived. A heartbeat is corrected as the next reading would be.
+fn Merger.corrected(self, checkpoint: Size, stamp: Moment) -> Moment {
+  @ledger.clocks.corrected(@checkpoints[checkpoint].name, @ledger.count + 1, stamp)
 }
 
 // A checkpoint that sends only what the feed can't use counts as quiet. Otherwise a slow clock

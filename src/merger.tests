@@ -1,4 +1,4 @@
-import ./helpers { at, now_at, timing }
+import ./helpers { at, correction, now_at, timing }
 
 const start = 0
 const half = 1
@@ -112,6 +112,34 @@ test "a checkpoint that has spent its allowance waits alone, and doesn't hold up
   expect merger.feed_at(10) == [1] and merger.wanted(now_at(10)) == [start, half, finish]
 }
 
+test "a corrected checkpoint's new lines have both times, and its earlier ones stay as they were" {
+  var merger = three_checkpoints()
+  merger.send(finish, bib: 1, time: 1, now: 1)
+  merger.correct(correction("finish", 1h))
+  merger.send(finish, bib: 2, time: 3602, now: 2)
+  merger.send(finish, bib: 3, time: 7200, now: 2)
+  merger.correct(correction("finish", 0s))
+  merger.send(finish, bib: 4, time: 3, now: 3)
+  merger.advance(now_at(20))
+  expect merger.batch.output.text(:feed).lines()
+    == ["{at(1)} finish 1 #1", "{at(2)} finish 2 #2 stamp={at(3602)}", "{at(3)} finish 4 #4"]
+  expect merger.batch.output.text(:late)
+    == "{at(3600)} finish 3 #3 clock_ahead received={at(2)} stamp={at(7200)}\n"
+}
+
+test "a time that a fast clock sent before its correction no longer counts as passed" {
+  var merger = three_checkpoints()
+  merger.receive(finish, "{at(14)}\n", now_at(0))
+  merger.correct(correction("finish", 14s))
+  merger.send(start, bib: 1, time: 2, now: 2)
+  merger.send(half, bib: 2, time: 2, now: 2)
+  expect merger.feed_at(2) == []
+  merger.send(finish, bib: 3, time: 15, now: 3)
+  expect merger.feed_at(3) == [3]
+  merger.receive(finish, "{at(16)}\n", now_at(3))
+  expect merger.feed_at(3) == [3, 1, 2]
+}
+
 type Pause = Int where 0 <= it <= 12
 type Delay = Int where 0 <= it <= 10
 type ClockError = Int where -5000 <= it <= 5000
@@ -121,11 +149,13 @@ type Step =
   | honest(is_start: Bool, Delay)
   | wild(ClockError, is_heartbeat: Bool)
   | slightly_fast(Pause)
+  | mistaken_correction(ClockError)
 
 test "whatever one clock says, the others' prompt readings are published in good time" (
   steps: List<Step>,
 ) {
   var merger = three_checkpoints(), now = 0, latest = [0, 0], sent = List<(Int, Int)>()
+  var corrected_by = 0
   for bib, step in steps {
     match step {
       :pause(seconds) => now += seconds
@@ -137,7 +167,11 @@ test "whatever one clock says, the others' prompt readings are published in good
       }
       :wild(error, true) => merger.receive(finish, "{at(now + error)}\n", now_at(now))
       :wild(error, false) => merger.send(finish, bib, time: now + error, now)
-      :slightly_fast(error) => merger.send(finish, bib, time: now + error, now)
+      :slightly_fast(error) => merger.send(finish, bib, time: now + error + corrected_by, now)
+      :mistaken_correction(error) => {
+        merger.correct(correction("finish", 1s * error, id: bib))
+        corrected_by = error
+      }
     }
 
     feed = merger.feed_at(now)
@@ -160,6 +194,7 @@ data Model {
   this_run: List<Sent> = [],  // the readings that this run has held, even if it no longer does
   feed: List<Sent> = [],
   late: List<Text> = [],
+  corrected_by: [Int; 3] = [0; 3],  // how fast each clock was last said to be
 }
 
 fn Model.restart(edit self, checkpoint_count: Size, now: Int) {
@@ -167,8 +202,14 @@ fn Model.restart(edit self, checkpoint_count: Size, now: Int) {
   @this_run = @held.map(reading => Sent { ..reading, arrived: now })
 }
 
+fn Model.correct(edit self, position: Position, error: Int) {
+  @corrected_by[position] = error
+  if position < @checkpoints.size { @checkpoints[position].times = [] }
+}
+
 // A heartbeat has no bib.
-fn Model.send(edit self, checkpoint: Size, bib: Int?, time: Int, now: Int) {
+fn Model.send(edit self, checkpoint: Size, bib: Int?, stamp: Int, now: Int) {
+  time = stamp - @corrected_by[checkpoint]
   reason = if time > now + 15 {
     "clock_ahead"
   } else if time < now - 3600 {
@@ -214,10 +255,12 @@ type Action =
   | pause(Pause)
   | send(Position, clock_error: Choice, is_heartbeat: Bool)
   | restart(last_checkpoint: Position)
+  | correct(Position, clock_error: Choice)
 
 test "each reading is published in the very second that the rules say" (actions: List<Action>) {
   var merger = three_checkpoints(), model = Model {}, now = 0
   var earlier_feed = List<Int>(), earlier_late = List<Text>()
+  names: List<Text> = ["start", "half", "finish"]
   model.restart(3, now)
   for bib, action in actions + [:pause(12), :pause(12), :pause(12), :pause(12)] {
     match action {
@@ -235,9 +278,12 @@ test "each reading is published in the very second that the rules say" (actions:
       :restart(last) => {
         earlier_feed.append(merger.feed_at(now))
         earlier_late.append(merger.late())
-        names: List<Text> = ["start", "half", "finish"]
         merger = Merger.new(names[..last + 1], timing, merger.ledger, now_at(now))
         model.restart(last + 1, now)
+      }
+      :correct(position, choice) => {
+        merger.correct(correction(names[position], 1s * clock_errors[choice], id: bib))
+        model.correct(position, clock_errors[choice])
       }
     }
 

@@ -13,7 +13,7 @@ pub data Timing {
 // Waits are measured by the steady clock, so setting the machine's date can't shorten them.
 pub data Now { wall: Moment, steady: MonotonicTime }
 
-// No reading has a time this early, since the years of readings start at 0.
+// This is 13,000 years before any time that a checkpoint can send.
 const distant_past = Moment.from_seconds(-500_000_000_000)
 
 // An old reading may be from a backlog, so the limit on age is much wider than the other.
@@ -106,6 +106,13 @@ pub fn Pace.hear(edit self, checkpoint: Size, time: Moment, now: Now) {
 
   edit progress = @checkpoints[checkpoint]
   progress = Progress { reached: max(progress.reached, time), heard: now.steady }
+}
+
+// The times that the checkpoint has sent so far no longer count as passed.
+pub fn Pace.forget_progress(edit self, checkpoint: Size) {
+  require checkpoint < @checkpoints.size
+
+  @checkpoints[checkpoint].reached = distant_past
 }
 
 // Starts a reading's wait. It runs from the reading's arrival, so that after an outage the first

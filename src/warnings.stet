@@ -1,6 +1,6 @@
 // Tells the timekeeper about a checkpoint's trouble while there's still time to mend it.
 import ./events { Output }
-import ./ledger { Late }
+import ./ledger { Arrival, Late }
 
 // A flood of bad lines mustn't become a flood of warnings.
 const repeat_after = 1m
@@ -34,7 +34,13 @@ fn Warnings.take_turn(edit self, checkpoint: Str, reason: Str, now: MonotonicTim
 fn explain(late: Late) -> LogLine {
   match late.reason {
     :too_late => "a reading from {late.entry.time()} came too late for the feed"
-    :clock_ahead | :clock_behind | :still_ahead =>
-      "its clock says {late.entry.time()}, and this machine's says {late.entry.arrival.received}"
+    :clock_ahead | :clock_behind | :still_ahead => {
+      Arrival { reading, received, stamp, .. } = late.entry.arrival
+      if stamp is some(sent) {
+        "its clock says {sent}, corrected to {reading.time}, and this machine's says {received}"
+      } else {
+        "its clock says {reading.time}, and this machine's says {received}"
+      }
+    }
   }
 }
