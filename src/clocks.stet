@@ -1,5 +1,23 @@
-// What a race knows about its checkpoints' clocks, and the timekeeper's corrections to them.
+// What a race knows about its checkpoints' clocks: the timekeeper's corrections, and how wrong each
+// run let a clock be.
+import ./ledger { LateReason }
 import ./pace { Span }
+
+// How far a reading's time may be ahead of the merger's clock, and how far behind.
+pub data Tolerance { max_ahead: Span, max_age: Span }
+
+// An old reading may be from a backlog, so the limit on age is much wider than the other.
+pub fn Tolerance.clock_fault(self, time: Moment, now: Moment) -> LateReason? {
+  if time - now > @max_ahead { return :clock_ahead }
+  if now - time > @max_age { return :clock_behind }
+  none
+}
+
+// An early version didn't journal a run's options. These were its defaults.
+const unrecorded_tolerance = Tolerance { max_ahead: 1m, max_age: 24h }
+
+// `from` is the number that the run's first reading would get.
+data RunTolerance { from: Int, tolerance: Tolerance }
 
 pub type Direction = fast | slow
 pub type ErrorSpan = Span where it % 1ms == 0s, "has to be a whole number of milliseconds"
@@ -23,12 +41,22 @@ pub type Refusal = unknown_checkpoint(Text) | beyond_next_number(Int)
 pub type Clocks {
   pub readonly corrections: List<Correction> = [],  // in the order that they were given
   checkpoints: List<Text> = [],                     // those that any run has named
+  runs: List<RunTolerance> = [],
 }
 
 pub fn Clocks.new() -> Clocks { Clocks {} }
 
 pub fn Clocks.add_checkpoints(edit self, names: [Text]) {
   for name in names { @checkpoints.push_unique(name) }
+}
+
+pub fn Clocks.set_tolerance(edit self, tolerance: Tolerance, from: Int) {
+  @runs.push(RunTolerance { from, tolerance })
+}
+
+// Returns that of the run that received the reading with this number.
+pub fn Clocks.tolerance(self, number: Int) -> Tolerance {
+  @runs.last_where(run => run.from <= number)?.tolerance else unrecorded_tolerance
 }
 
 // `count` is how many readings the race has.

@@ -1,6 +1,6 @@
 // What the journal records, and the lines that follow from it. An event holds a decision and not
 // the settings behind it, so a replay gives the same lines under any options and at any time.
-import ./clocks { Correction }
+import ./clocks { Correction, Tolerance }
 import ./ledger { Arrival, Entry, Late, LateReason, Ledger }
 import ./lines { Scrap }
 
@@ -11,6 +11,7 @@ pub type Event =
   | publish(through: Moment)
   | give_up  // The race was finished, so what's still held goes to the late file.
   | correction(Correction)
+  | tolerance(Tolerance)  // This run's, for the results to judge a corrected reading by.
 
 pub data ReceivedScrap { checkpoint: Text, scrap: Scrap, received: Moment }
 
@@ -72,6 +73,7 @@ pub fn Event.apply(self, edit ledger: Ledger, edit output: Output) {
     :publish(through) => output.feed.append(ledger.publish(through))
     :give_up => output.late.append(ledger.give_up())
     :correction(correction) => ledger.correct(correction)
+    :tolerance(tolerance) => ledger.set_tolerance(tolerance)
   }
 }
 

@@ -1,6 +1,6 @@
 // Numbers the readings, holds them, and gives each one out once: to the feed, in time order, or as
 // late. It doesn't decide when to publish, so its claims hold whatever the clocks do.
-import ./clocks { Clocks, Correction }
+import ./clocks { Clocks, Correction, Tolerance }
 import ./lines { Reading }
 
 pub data Arrival {
@@ -38,6 +38,10 @@ pub fn Ledger.new() -> Ledger { Ledger {} }
 
 pub fn Ledger.add_checkpoints(edit self, names: [Text]) { @clocks.add_checkpoints(names) }
 pub fn Ledger.correct(edit self, take correction: Correction) { @clocks.correct(correction) }
+
+pub fn Ledger.set_tolerance(edit self, tolerance: Tolerance) {
+  @clocks.set_tolerance(tolerance, from: @count + 1)
+}
 
 // Readings with the same time stay in the order that they arrived.
 fn comes_before(a: Entry, b: Entry) -> Bool {

@@ -29,6 +29,7 @@ pub fn Merger.new(names: [Text], timing: Timing, take ledger: Ledger, now: Now) 
 
   var merger = Merger { batch: Batch.new(ledger), ledger, pace, checkpoints }
   merger.record(:course(names))
+  merger.record(:tolerance(timing.tolerance()))
   merger
 }
 
@@ -176,7 +177,7 @@ fn Merger.handle(edit self, checkpoint: Size, message: Message, now: Now) {
 
       stamp = if reading.time == sent.time { none } else { sent.time }
       arrival = Arrival { checkpoint: name, reading, received: now.wall, stamp }
-      @record(:reading(arrival, @pace.timing.clock_fault(reading.time, now.wall)))
+      @record(:reading(arrival, @pace.timing.tolerance().clock_fault(reading.time, now.wall)))
     }
     :heartbeat(stamp) => {
       time = @corrected(checkpoint, stamp)
@@ -194,7 +195,7 @@ fn Merger.corrected(self, checkpoint: Size, stamp: Moment) -> Moment {
 // A checkpoint that sends only what the feed can't use counts as quiet. Otherwise a slow clock
 // would delay every reading for the rest of the race.
 fn Merger.is_usable(self, time: Moment, now: Now) -> Bool {
-  @pace.timing.clock_fault(time, now.wall) is none and not @ledger.has_moved_past(time)
+  @pace.timing.tolerance().clock_fault(time, now.wall) is none and not @ledger.has_moved_past(time)
 }
 
 fn Merger.record(edit self, take event: Event) { @batch.record(event, edit @ledger) }

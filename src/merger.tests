@@ -1,4 +1,4 @@
-import ./helpers { at, correction, now_at, timing }
+import ./helpers { at, correction, now_at, reading_event, timing }
 
 const start = 0
 const half = 1
@@ -138,6 +138,20 @@ test "a time that a fast clock sent before its correction no longer counts as pa
   expect merger.feed_at(3) == [3]
   merger.receive(finish, "{at(16)}\n", now_at(3))
   expect merger.feed_at(3) == [3, 1, 2]
+}
+
+test "each reading has its own run's tolerance, or the defaults if that wasn't journaled" {
+  var ledger = Ledger.new()
+  _ = Batch.replay([:course(["start"]), reading_event("start", bib: 1, second: 0)], edit ledger)
+  for (max_age, readings) in [(1h, 2), (2h, 0), (3h, 1), (4h, 0)] {
+    var merger = Merger.new(["start"], Timing { ..timing, max_age }, ledger, now_at(0))
+    for bib in 0..readings { merger.send(start, bib, time: 0, now: 0) }
+    ledger = merger.ledger
+  }
+
+  tolerances = [1, 2, 3, 4].map(number => ledger.clocks.tolerance(number))
+  expect tolerances.map(tolerance => (tolerance.max_ahead, tolerance.max_age))
+    == [(1m, 24h), (15s, 1h), (15s, 1h), (15s, 3h)]
 }
 
 type Pause = Int where 0 <= it <= 12

@@ -1,5 +1,5 @@
 // Decides which clocks to believe, and how far the feed may go.
-import ./ledger { LateReason }
+import ./clocks { Tolerance }
 
 pub type Span = Duration where it >= 0s, "can't be negative"
 
@@ -16,11 +16,8 @@ pub data Now { wall: Moment, steady: MonotonicTime }
 // This is 13,000 years before any time that a checkpoint can send.
 const distant_past = Moment.from_seconds(-500_000_000_000)
 
-// An old reading may be from a backlog, so the limit on age is much wider than the other.
-pub fn Timing.clock_fault(self, time: Moment, now: Moment) -> LateReason? {
-  if time - now > @max_ahead { return :clock_ahead }
-  if now - time > @max_age { return :clock_behind }
-  none
+pub fn Timing.tolerance(self) -> Tolerance {
+  Tolerance { max_ahead: @max_ahead, max_age: @max_age }
 }
 
 // One reading's wait, which runs from its arrival or its own time, whichever is later.

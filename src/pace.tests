@@ -10,10 +10,10 @@ fn Pace.allows(edit self, time: Int, now: Int) -> Bool { at(time) <= @horizon(no
 fn two_checkpoints() -> Pace { Pace.new(timing, 2, now_at(0)) }
 
 test "a clock is wrong only beyond the limits" {
-  expect timing.clock_fault(at(15), at(0)) is none
-  expect timing.clock_fault(at(15) + 1us, at(0)) == :clock_ahead
-  expect timing.clock_fault(at(-3600), at(0)) is none
-  expect timing.clock_fault(at(-3600) - 1us, at(0)) == :clock_behind
+  expect timing.tolerance().clock_fault(at(15), at(0)) is none
+  expect timing.tolerance().clock_fault(at(15) + 1us, at(0)) == :clock_ahead
+  expect timing.tolerance().clock_fault(at(-3600), at(0)) is none
+  expect timing.tolerance().clock_fault(at(-3600) - 1us, at(0)) == :clock_behind
 }
 
 test "a reading goes as soon as the other checkpoint has passed it" {
