@@ -32,7 +32,7 @@ fn release_held(edit ledger: Ledger, now: Moment) -> Batch {
 // It's safe to repeat, as after another run has brought in a reader's backlog.
 pub fn finish(folder: Path, gun: Moment?) -> Summary {
   // The results are only saved once the journal has no reading held.
-  claim before Results.csv(_, _) {
+  claim before Results.csv(_, _, _) {
     any Race.commit(_, batch) returned _ { batch.after.held.size == 0 }
   }
 
@@ -48,6 +48,6 @@ pub fn finish(folder: Path, gun: Moment?) -> Summary {
   race.commit(batch)
 
   race.sync_files()
-  io.save("{folder}/results.csv", results.csv(gun))
+  io.save("{folder}/results.csv", results.csv(ledger.clocks, gun))
   summary
 }

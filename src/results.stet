@@ -1,13 +1,44 @@
 // The final results, from the feed and the late readings together.
+import ./clocks { Clocks }
 import ./events { Output }
 import ./ledger { Entry, LateReason }
 import ./lines { Bib }
 
+// A reading as the feed or the late file has it.
+data Line {
+  checkpoint: Text,
+  number: Int,
+  time: Moment,
+  sent: Moment,
+  received: Moment,
+  late: LateReason?,
+}
+
 // A runner seen at a checkpoint. If its clock was wrong, `time` is when the reading was received,
-// which is never before the runner really passed. `stamp` is what the clock said.
-data Sighting { checkpoint: Text, time: Moment, stamp: Moment, late: LateReason? }
+// which is never before the runner really passed. `stamp` is what the clock said, as corrected.
+data Sighting { time: Moment, stamp: Moment, late: LateReason?, is_corrected: Bool }
+
+// Applies the correction that covers the reading now, which may not be the one that it arrived
+// under.
+fn Line.sighting(self, clocks: Clocks) -> Sighting {
+  stamp = clocks.corrected(@checkpoint, @number, @sent)
+  late = if stamp == @time {
+    @late
+  } else {
+    clocks.tolerance(@number).clock_fault(stamp, @received)
+  }
+
+  is_corrected = stamp != @sent or stamp != @time
+  var sighting = Sighting { time: stamp, stamp, late, is_corrected }
+  if sighting.is_estimate() { sighting.time = @received }
+  sighting
+}
 
 fn Sighting.is_estimate(self) -> Bool { @late is some(:clock_ahead | :clock_behind) }
+
+fn Sighting.note(self) -> Str? {
+  if @is_corrected and not @is_estimate() { "corrected" } else { @late?.name }
+}
 
 // Finishers are placed by this. A bad clock's backlog is received all at once, but its stamps still
 // show who came first.
@@ -44,8 +75,7 @@ fn Floor.raise(self, received: Moment) -> Moment {
 pub type Results {
   runs: List<List<Text>> = [],  // each run's checkpoints
   heard: Set<Text> = Set(),     // the checkpoints that have readings
-  runners: Map<Bib, List<Sighting>> = Map(),
-  leads: Map<Text, List<Lead>> = Map(),  // by checkpoint
+  runners: Map<Bib, List<Line>> = Map(),
 }
 
 pub fn Results.new() -> Results { Results {} }
@@ -62,17 +92,31 @@ pub fn Results.add(edit self, output: Output) {
 }
 
 fn Results.add_entry(edit self, entry: Entry, late: LateReason?) {
-  stamp = entry.time()
-  var sighting = Sighting { checkpoint: entry.arrival.checkpoint, time: stamp, stamp, late }
-  received = entry.arrival.received
-  if sighting.is_estimate() {
-    sighting.time = received
-  } else if stamp > received {
-    @leads.get_or_insert(sighting.checkpoint, []).push(Lead { received, time: stamp })
+  Entry { number, arrival } = entry
+  @heard.add(arrival.checkpoint)
+  @runners.get_or_insert(arrival.reading.bib, []).push(Line {
+    checkpoint: arrival.checkpoint,
+    number,
+    time: entry.time(),
+    sent: arrival.time_sent(),
+    received: arrival.received,
+    late,
+  })
+}
+
+// Returns one for each checkpoint of the course.
+fn Results.floors(self, course: [Text], clocks: Clocks) -> List<Floor> {
+  var leads = Map<Text, List<Lead>>()
+  for _, lines in @runners {
+    for line in lines {
+      time = line.sighting(clocks).time
+      if time > line.received {
+        leads.get_or_insert(line.checkpoint, []).push(Lead { received: line.received, time })
+      }
+    }
   }
 
-  @heard.add(sighting.checkpoint)
-  @runners.get_or_insert(entry.arrival.reading.bib, []).push(sighting)
+  course.map(name => Floor.of(leads.get(name) else []))
 }
 
 fn Results.course(self) -> List<Text> {
@@ -119,7 +163,14 @@ spec fn Row.is_timed_from(self, start: Moment) -> Bool {
   }) and if @rank is some(rank) { rank.time >= start }
 }
 
-fn Row.of(bib: Bib, sightings: [Sighting], course: [Text], floors: [Floor], gun: Moment?) -> Row {
+fn Row.of(
+  bib: Bib,
+  lines: [Line],
+  course: [Text],
+  floors: [Floor],
+  clocks: Clocks,
+  gun: Moment?,
+) -> Row {
   claim result.bib == bib and result.times.size == course.size
   claim if gun is some(fired) { result.is_timed_from(fired) }
 
@@ -130,7 +181,8 @@ fn Row.of(bib: Bib, sightings: [Sighting], course: [Text], floors: [Floor], gun:
       row.is_timed_from(fired) and earliest is some(time) and time >= fired
     }
 
-    var here = sightings.filter(sighting => sighting.checkpoint == name)
+    var here =
+      lines.filter_map(line => if line.checkpoint == name { line.sighting(clocks) } else { none })
     for edit sighting in here {
       if sighting.is_estimate() { sighting.time = floors[position].raise(sighting.time) }
     }
@@ -140,14 +192,14 @@ fn Row.of(bib: Bib, sightings: [Sighting], course: [Text], floors: [Floor], gun:
 
     // A bad clock's warm-up can't be told from the real thing, so the last in a backlog counts.
     best = in_order.min_by(sighting => {
-      (sighting.is_estimate(), sighting.time, -sighting.stamp.micros(), sighting.late is not none)
+      (sighting.is_estimate(), sighting.time, -sighting.stamp.micros(), sighting.note() is not none)
     })
 
     row.times.push(best?.time)
     row.rank = best?.rank()
     if best is some(chosen) {
       if not chosen.is_estimate() { earliest = chosen.time }
-      if chosen.late is some(reason) { row.notes.push("{name} {reason.name}") }
+      if chosen.note() is some(note) { row.notes.push("{name} {note}") }
     } else if here.max_by(sighting => sighting.time) is some(last) {
       reason = if gun is some(fired) and last.time < fired { "before_gun" } else { "out_of_order" }
       row.notes.push("{name} {reason} {last.time}")
@@ -158,7 +210,7 @@ fn Row.of(bib: Bib, sightings: [Sighting], course: [Text], floors: [Floor], gun:
 }
 
 // Returns a row for each runner: the finishers in the order that they finished, and then the rest.
-fn Results.rows(self, course: [Text], gun: Moment?) -> List<Row> {
+fn Results.rows(self, course: [Text], clocks: Clocks, gun: Moment?) -> List<Row> {
   claim result.size == @runners.size
   claim every bib, _ in @runners {
     any row in result { row.bib == bib }
@@ -168,15 +220,15 @@ fn Results.rows(self, course: [Text], gun: Moment?) -> List<Row> {
     every row in result { row.is_timed_from(fired) }
   }
 
-  floors = course.map(name => Floor.of(@leads.get(name) else []))
-  var rows = @runners.map((bib, sightings) => Row.of(bib, sightings, course, floors, gun))
+  floors = @floors(course, clocks)
+  var rows = @runners.map((bib, lines) => Row.of(bib, lines, course, floors, clocks, gun))
   rows.sort_by(row => (row.rank is none, row.rank else Rank {}, row.bib))
   rows
 }
 
-pub fn Results.csv(self, gun: Moment?) -> Text {
+pub fn Results.csv(self, clocks: Clocks, gun: Moment?) -> Text {
   course = @course()
-  rows = @rows(course, gun)
+  rows = @rows(course, clocks, gun)
   header: List<Text> = ["place", "bib", "elapsed"]
   var csv = "{(header + course).join(",")},notes\n", place = 1
   for index, row in rows {

@@ -1,5 +1,5 @@
 import ./events { Event }
-import ./helpers { at, now_at, reading_event }
+import ./helpers { at, correction, now_at, reading_event }
 import ./ledger { Arrival, Ledger }
 import ./lines { Reading }
 import ./merger { Merger }
@@ -12,7 +12,7 @@ fn rows_after(history: [Event], gun: Moment? = none) -> List<Text> {
   for event in history + [:publish(at(100_000))] { event.apply(edit ledger, edit output) }
   var results = Results.new()
   results.add(output)
-  lines = results.csv(gun)
+  lines = results.csv(ledger.clocks, gun)
     .replace("2027-03-01T", "")
     .replace(":00.000Z", "")
     .lines()
@@ -212,7 +212,7 @@ fn csv_after_runs(runs: List<List<Text>>, seen_at: List<Text>) -> Text {
   output.feed = ledger.publish(at(100_000))
   var results = Results.new()
   results.add(output)
-  results.csv(gun: none)
+  results.csv(ledger.clocks, gun: none)
 }
 
 test "a pipe's name that was mistyped at a restart doesn't become the finish" {
@@ -319,4 +319,129 @@ test "a bad clock's reading that's raised to the gun counts, though it was recei
 
   expect rows_after(history, gun: at(0))
     == ["1,2,,,,11:10,start before_gun 08:58", ",1,,09:00,,,", ",3,,09:00,,,start clock_ahead"]
+}
+
+fn corrected(checkpoint: Str, error: Duration) -> Event {
+  :correction(correction(checkpoint, error))
+}
+
+test "a corrected reading is judged again, and is noted as corrected only if it's believed" {
+  history: List<Event> = [
+    seen("finish", 1, minute: 130),
+    :publish(at(130 * 60)),
+    seen("finish", 2, minute: 129),
+    seen_by_fast_clock("finish", 3, minute: 131, received: 132),
+  ]
+
+  expect rows_after(history + [corrected("finish", 1h)]) == [
+    "1,2,,,,10:09,finish corrected",
+    "2,1,,,,10:10,finish corrected",
+    "3,3,,,,11:11,finish corrected",
+  ]
+
+  for (error, reason) in [(-1h, "clock_ahead"), (48h, "clock_behind")] {
+    expect rows_after(history + [corrected("finish", error)]) == [
+      "1,2,,,,11:09:01.000Z,finish {reason}",
+      "2,1,,,,11:10:01.000Z,finish {reason}",
+      "3,3,,,,11:12,finish {reason}",
+    ]
+  }
+
+  expect rows_after(history + [corrected("finish", 1h), corrected("finish", 0s)])
+    == rows_after(history)
+}
+
+test "a reading that was corrected on arrival is noted, even once that's undone" {
+  reading = Reading { time: at(130 * 60), bib: 1 }
+  arrival = Arrival { checkpoint: "finish", reading, received: reading.time, stamp: at(70 * 60) }
+  history: List<Event> = [corrected("finish", -1h), :reading(arrival, none)]
+  expect rows_after(history) == ["1,1,,,,11:10,finish corrected"]
+  expect rows_after(history + [corrected("finish", 0s)]) == ["1,1,,,,10:10,finish corrected"]
+}
+
+test "the gun and the order of the course go by corrected times" {
+  history: List<Event> = [
+    seen("start", 1, minute: 1),
+    seen("start", 2, minute: 2),
+    seen("finish", 2, minute: -10),
+    corrected("start", 2m),
+    corrected("finish", -1m),
+    seen("half", 2, minute: 1),
+  ]
+
+  expect rows_after(history, gun: at(0)) == [
+    ",1,,,,,start before_gun 08:59",
+    ",2,,09:00,09:01,,start corrected; finish before_gun 08:51",
+  ]
+}
+
+// A correction covers that many of the race's latest readings, and all that follow.
+type Happening =
+  | pass(Mat, bib: Small, error: ErrorChoice)
+  | pause(Small)
+  | correct(Mat, error: ErrorChoice, reaches_back: Small)
+  | restart(is_strict: Bool)
+
+// Returns the rows after a race in which the pass at each index has its stamp moved by `shift`.
+fn rows_of_race(
+  happenings: [Happening],
+  shift: fn(Mat, Int) -> Duration,
+  gun: Moment?,
+) -> List<Text> {
+  names: List<Text> = ["start", "half", "finish"]
+  usual = Timing { wait: 10s, max_lag: 1m, max_ahead: 1m, max_age: 24h }
+  var merger = Merger.new(names, usual, Ledger.new(), now_at(0))
+  var history = List<Event>(), second = 0
+  for id, happening in happenings {
+    next = merger.ledger.count + 1
+    match happening {
+      :pass(mat, bib, error) => {
+        stamp = at(second) + clock_errors[error] + shift(mat, id)
+        merger.receive(Int(mat), "{stamp} {bib}\n", now_at(second))
+      }
+      :pause(length) => second += 20 * length
+      :correct(mat, error, reaches_back) =>
+        merger.correct(correction(mat.name, clock_errors[error], max(next - reaches_back, 1), id))
+      :restart(is_strict) => {
+        history.extend(merger.batch.events)
+        timing = if is_strict { Timing { ..usual, max_ahead: 0s, max_age: 2m } } else { usual }
+        merger = Merger.new(names, timing, merger.ledger, now_at(second))
+      }
+    }
+
+    merger.advance(now_at(second))
+  }
+
+  rows_after(history + merger.batch.events, gun)
+}
+
+// How fast the last correction that covers the pass at that index says that its clock is.
+fn final_error(happenings: [Happening], mat: Mat, index: Size) -> Duration {
+  for i, happening in reverse happenings {
+    if happening is :correct(corrected_mat, error, reaches_back) and corrected_mat == mat {
+      if i < index or happenings[index..i].count(other => other is :pass(_, _, _)) <= reaches_back {
+        return clock_errors[error]
+      }
+    }
+  }
+
+  0s
+}
+
+test "whenever corrections are given, times and places are as if the clocks had been set" (
+  happenings: List<Happening>,
+  gun: Small?,
+) {
+  fired = gun.map(minute => at(minute * 60))
+  rows = rows_of_race(happenings, (_, _) => 0s, fired)
+  uncorrected =
+    happenings.map(happening => if happening is :correct(_, _, _) { :pause(0) } else { happening })
+  set_rows = rows_of_race(uncorrected, (mat, index) => -final_error(happenings, mat, index), fired)
+  expect rows.size == set_rows.size
+  for i, row in rows {
+    expect row.cut_last(',').0 == set_rows[i].cut_last(',').0
+    for word in ["clock_", "before_gun", "out_of_order"] {
+      expect notes_with(word, row) == notes_with(word, set_rows[i])
+    }
+  }
 }
