@@ -36,7 +36,27 @@ pub fn Correction.covers(self, checkpoint: Str, number: Int) -> Bool {
   @from <= number and @checkpoint == checkpoint
 }
 
+pub fn Correction.line(self) -> Text {
+  "{@checkpoint} {@direction.name} {span_text(@span)} from #{@from}"
+}
+
+// As in 2:09:05.250.
+pub fn span_text(span: Span) -> Text {
+  ms = span.ms()
+  seconds = ms / 1000
+  "{seconds / 3600}:{(seconds / 60 % 60).zero_pad(2)}:{(seconds % 60).zero_pad(2)}.{(ms % 1000).zero_pad(3)}"
+}
+
 pub type Refusal = unknown_checkpoint(Text) | beyond_next_number(Int)
+
+pub Refusal is Shown {
+  fn text(self) -> LogLine {
+    match self {
+      :unknown_checkpoint(name) => "no run has named a checkpoint {name}"
+      :beyond_next_number(next) => "--from is beyond the race's next number, {next}"
+    }
+  }
+}
 
 pub type Clocks {
   pub readonly corrections: List<Correction> = [],  // in the order that they were given

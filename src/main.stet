@@ -1,11 +1,15 @@
 // marathon run RACE PIPE...
 // marathon finish RACE [--gun TIME]
+// marathon correct RACE CHECKPOINT (--fast SPAN | --slow SPAN) [--from N]
+// marathon corrections RACE
 //
 // Merges the readings from the checkpoints' named pipes into one feed, in the folder RACE.
 import cli
 import io
 import sockets
 import time
+import ./clocks { Correction, Direction, ErrorSpan, ReadingNumber, Refusal }
+import ./corrections
 import ./finish
 import ./merger { Merger }
 import ./outbox { Outbox, Unsent }
@@ -18,6 +22,8 @@ import ./session { Session }
 type Command =
   | run(race: cli.File, pipes: PipeFiles, Run)  // read the pipes, in course order, until stopped
   | finish(race: cli.File, Finish)  // publish what's still held, and save RACE/results.csv
+  | correct(race: cli.File, checkpoint: Text, Correct)  // say how wrong a checkpoint's clock is
+  | corrections(race: cli.File)  // list the corrections, in the order that they were given
 
 Command is cli.Cli
 
@@ -35,6 +41,16 @@ data Finish {
 }
 
 Finish is cli.Cli { gun as "--gun TIME" }
+
+data Correct {
+  fast: ErrorSpan?,         // how far ahead the clock is
+  slow: ErrorSpan?,         // how far behind it is
+  from: ReadingNumber = 1,  // only correct the readings numbered N or later
+}
+
+Correct is cli.Cli {
+  fast as "--fast SPAN", slow as "--slow SPAN", from as "--from N"
+}
 
 type PipeFiles = List<cli.File> where it.size > 0
 
@@ -118,10 +134,35 @@ fn finish_race(folder: Path, options: Finish) -> u8 {
   0
 }
 
+fn correct(folder: Path, checkpoint: Str, options: Correct) -> u8 {
+  (direction, span) = match (options.fast, options.slow) {
+    (some(fast), none) => (Direction.fast, fast)
+    (none, some(slow)) => (Direction.slow, slow)
+    else => return cli.report(cli.invalid("marathon", "exactly one of --fast and --slow is needed"))
+  }
+
+  id = Random.below(Int.max_value())
+  correction = Correction { id, checkpoint, direction, span, from: options.from }
+  corrections.give(folder, correction) catch e {
+    return io.report(if e is Refusal(_) { 2 } else { 1 }, "marathon: {e}")
+  }
+
+  Console.print(correction.line())
+  0
+}
+
+fn list_corrections(folder: Path) -> u8 {
+  given = corrections.list(folder) catch e { return io.report(1, "marathon: {e}") }
+  for correction in given { Console.print(correction.line()) }
+  0
+}
+
 fn main() -> u8 {
   command = cli.read<Command>("marathon") catch e { return cli.report(e) }
   match command {
     :run(race, files, options) => run(race.path(), files.map(file => file.path()), options)
     :finish(race, options) => finish_race(race.path(), options)
+    :correct(race, checkpoint, options) => correct(race.path(), checkpoint, options)
+    :corrections(race) => list_corrections(race.path())
   }
 }

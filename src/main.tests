@@ -36,31 +36,37 @@ test "an ordinary file isn't taken for a pipe" with scenarios {
   })
 }
 
-fn seen(checkpoint: Str, bib: Bib, time_of_day: Str) -> Event {
-  moment = time.parse("2026-10-04T{time_of_day}Z") else panic("that isn't a time")
-  :reading(Arrival { checkpoint, reading: Reading { time: moment, bib }, received: moment }, none)
+fn on_race_day(time_of_day: Str) -> Moment {
+  time.parse("2026-10-04T{time_of_day}Z") else panic("that isn't a time")
 }
 
-// Bib 9 warms up across both mats, before the gun at 08:00. Every reading is still held.
-fn journal_warm_up() {
+fn seen(checkpoint: Str, bib: Bib, time_of_day: Str, received: Str? = none) -> Event {
+  reading = Reading { time: on_race_day(time_of_day), bib }
+  :reading(Arrival { checkpoint, reading, received: on_race_day(received else time_of_day) }, none)
+}
+
+fn journal(history: [Event]) {
   main_host().run_function(() => {
     {
       var (race, ledger) = Race.open("race")
-      history: List<Event> = [
-        :course(["start", "finish"]),
-        seen("start", 9, "07:40:00"),
-        seen("finish", 9, "07:41:40"),
-        seen("start", 1, "08:00:00"),
-        seen("start", 9, "08:00:10"),
-        seen("finish", 1, "10:20:00"),
-        seen("finish", 9, "10:30:00"),
-      ]
-
       race.commit(Batch.replay(history, edit ledger))
     } catch e {
       panic("{e}")
     }
   })
+}
+
+// Bib 9 warms up across both mats, before the gun at 08:00. Every reading is still held.
+fn journal_warm_up() {
+  journal([
+    :course(["start", "finish"]),
+    seen("start", 9, "07:40:00"),
+    seen("finish", 9, "07:41:40"),
+    seen("start", 1, "08:00:00"),
+    seen("start", 9, "08:00:10"),
+    seen("finish", 1, "10:20:00"),
+    seen("finish", 9, "10:30:00"),
+  ])
 }
 
 test "a warm-up before the gun doesn't win the race" with scenarios {
@@ -103,5 +109,115 @@ test "a gun time that can't be read, or hasn't come, changes nothing" with scena
       expect is_refused("finish race --gun {gun}", 2, "--gun")
       expect main_host().edit_disk(disk => copy disk.files) == before
     }
+  })
+}
+
+fn journal_backlogs(first_finish: Str) {
+  journal([
+    :course(["start", "finish"]),
+    seen("start", 1, "08:00:00", received: "11:00:00"),
+    seen("start", 2, "08:00:10", received: "11:00:00"),
+    seen("finish", 1, first_finish, received: "11:00:00"),
+    seen("finish", 2, "09:30:00", received: "11:00:00"),
+  ])
+}
+
+// Runs a command that has to succeed.
+fn output_of(arguments: Str) -> Text {
+  outcome = run_command(arguments)
+  expect outcome == CommandResult { stdout: outcome.stdout }
+  outcome.stdout
+}
+
+fn results() -> Text {
+  _ = output_of("finish race")
+  read_file("race/results.csv") else panic("finish saves the results")
+}
+
+fn finish_times() -> List<Moment> {
+  results().lines()[1..].filter_map(row => time.parse(try row.split(',').get(4)))
+}
+
+test "a slow finish is corrected after the race, and that can be undone" with scenarios {
+  with_tool(() => {
+    journal_backlogs(first_finish: "09:20:00")
+    uncorrected = results()
+    feed = read_file("race/feed")
+    expect output_of("correct race finish --slow 1h") == "finish slow 1:00:00.000 from #1\n"
+    expect results() == """
+      place,bib,elapsed,start,finish,notes
+      1,1,2:20:00.000,2026-10-04T08:00:00.000Z,2026-10-04T10:20:00.000Z,finish corrected
+      2,2,2:29:50.000,2026-10-04T08:00:10.000Z,2026-10-04T10:30:00.000Z,finish corrected
+
+      """
+
+    _ = output_of("correct race finish --fast 0s")
+    expect results() == uncorrected and read_file("race/feed") == feed
+    expect output_of("corrections race")
+      == "finish slow 1:00:00.000 from #1\nfinish fast 0:00:00.000 from #1\n"
+  })
+}
+
+test "a correction covers the readings from its number, and the latest one applies" with scenarios {
+  with_tool(() => {
+    journal_backlogs(first_finish: "10:20:08")
+    _ = output_of("correct race finish --fast 8s")
+    expect output_of("correct race finish --slow 1h --from 4")
+      == "finish slow 1:00:00.000 from #4\n"
+    expect finish_times() == [on_race_day("10:20:00"), on_race_day("10:30:00")]
+    _ = output_of("correct race finish --fast 8s")
+    expect finish_times() == [on_race_day("09:29:52"), on_race_day("10:20:00")]
+    expect output_of("correct race finish --slow 497000h1ms --from 5")
+      == "finish slow 497000:00:00.001 from #5\n"
+    expect is_refused("correct race finish --slow 1h --from 6", 2, "--from")
+    expect output_of("corrections race").lines().size == 4
+  })
+}
+
+test "a correction that's refused changes nothing, and nor does a listing" with scenarios {
+  with_tool(() => {
+    write_file("race/journal", "")
+    before = main_host().edit_disk(disk => copy disk.files)
+    for (options, named) in [
+      ("--fast 8s --slow 1h", "--fast"),
+      ("", "--slow"),
+      ("--fast 8s --from 0", "--from"),
+      ("--fast 1500us", "--fast"),
+      ("--slow 1ns", "--slow"),
+      ("--slow=-1s", "--slow"),
+    ] {
+      expect is_refused("correct race half {options}", 2, named)
+      expect is_refused("correct nowhere half {options}", 2, named)
+    }
+
+    expect is_refused("correct race half --slow 1h", 2, "half")
+    expect is_refused("correct nowhere half --fast 8s", 1, "journal")
+    expect is_refused("corrections nowhere", 1, "journal")
+    expect output_of("corrections race") == ""
+    expect main_host().edit_disk(disk => copy disk.files) == before
+  })
+}
+
+test "whatever fails, a correction is made whole or not at all" with scenarios {
+  with_tool(() => {
+    journal_warm_up()
+    scenarios.check_all_or_nothing("correct race finish --slow 1h", reads: ["corrections race"])
+  })
+}
+
+test "a correction takes turns with another, and with a command that opens the race"
+    with scenarios {
+  set_time_limit(120s)
+  with_tool(() => {
+    journal_warm_up()
+    other = each("correct race start --fast 8s", "finish race")
+
+    // The first is paused for more than ten seconds, so the other may rightly give up.
+    scenarios.check_concurrent(
+      "correct race finish --slow 1h",
+      other,
+      reads: ["corrections race"],
+      busy: ["another merger"],
+    )
   })
 }

@@ -38,23 +38,50 @@ pub fn Race.open(folder: Path) -> (Race, Ledger) {
   // A signal would make the copies fail, and a stop isn't a failure.
   tasks.uncanceled(forever, () => {
     io.make_folders(folder)
-    Race.recover(folder, _ => {})
+    Race.recover(folder, has_turn: false, _ => {})
   })
 }
 
 // Like `open`, for a race that has been run. It passes the race's output so far to `observe`.
-pub fn Race.open_existing(folder: Path, observe: fn(Output)) -> (Race, Ledger) {
+pub fn Race.open_existing(
+  folder: Path,
+  has_turn: Bool = false,
+  observe: fn(Output),
+) -> (Race, Ledger) {
   claim if succeeds { identical(result.0.ledger, result.1) }
 
+  check_exists(folder)
+  Race.recover(folder, has_turn, observe)
+}
+
+pub fn check_exists(folder: Path) {
   if not io.exists("{folder}/journal") { fail io.error("{folder}/journal", :missing) }
-  Race.recover(folder, observe)
+}
+
+pub const max_turn_wait = 10s
+
+// Commands take turns to try the journal's lock. One that only needs the journal for a moment keeps
+// its turn until it's done, so that a merger that's starting waits for it and isn't refused.
+pub fn take_turn(folder: Path, wait: Duration) -> io.Lock? {
+  io.lock("{folder}/", wait) catch io.Error { reason: :busy, .. } { return none }
+}
+
+// Replays the journal and changes nothing. Returns none if the race is open.
+pub fn read_ledger(folder: Path, _turn: io.Lock) -> Ledger? {
+  file = io.open("{folder}/journal")
+  file.lock(wait: 0s, shared: true) catch io.Error { reason: :busy, .. } { return none }
+  var ledger = Ledger.new()
+  _ = journal.replay(file, history => { _ = Batch.replay(history, edit ledger) })
+  ledger
 }
 
 // Returns the journal once all of it is durable. The last run may have been killed before it
 // synced, or after a sync had failed. What that lost still reads back, and only a copy saves it.
-fn open_journal(folder: Path) -> io.Appender {
+fn open_journal(folder: Path, has_turn: Bool) -> io.Appender {
   claim if succeeds { io.copy_file(durable: true) returned _ }
 
+  // It's safe to go on without a turn, since it's the journal's lock that keeps others out.
+  _turn = if has_turn { none } else { take_turn(folder, max_turn_wait) }
   path: Path = "{folder}/journal"
   {
     _lock = io.open_appender(path, wait: 0s)
@@ -65,13 +92,13 @@ fn open_journal(folder: Path) -> io.Appender {
   }
 }
 
-fn Race.recover(folder: Path, observe: fn(Output)) -> (Race, Ledger) {
+fn Race.recover(folder: Path, has_turn: Bool, observe: fn(Output)) -> (Race, Ledger) {
   claim if succeeds { identical(result.0.ledger, result.1) }
 
   // Nobody sees a line that a power cut could take back.
   claim before io.File.write_at(_, _, _) { open_journal returned _ } except [observe]
 
-  var log = open_journal(folder)
+  var log = open_journal(folder, has_turn)
   mend_failed_sync(folder)
 
   var files = OutputFile.all.map(kind => DerivedFile.open(folder, kind)), ledger = Ledger.new()

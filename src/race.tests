@@ -85,6 +85,23 @@ test "a second merger is kept out" {
   expect record([]) fails InUse { .. }
 }
 
+test "a start waits for a command that has the race open during its turn" {
+  record(morning())
+  (_, count) = tasks.all(
+    () => {
+      _turn = take_turn("race", wait: 0s)
+      _opened = Race.open_existing("race", has_turn: true, _ => {})
+      _ = tasks.sleep(9s)
+    },
+    () => {
+      _ = tasks.sleep(1s)
+      Race.open("race").1.count
+    },
+  )
+
+  expect count == 3
+}
+
 test "whenever the power fails, each journaled reading comes out once, and no line is taken back" {
   Disk.power_loss_after = each(0..30)
   record(morning()) catch _ {}

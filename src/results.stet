@@ -1,5 +1,5 @@
 // The final results, from the feed and the late readings together.
-import ./clocks { Clocks }
+import ./clocks { Clocks, span_text }
 import ./events { Output }
 import ./ledger { Entry, LateReason }
 import ./lines { Bib }
@@ -245,7 +245,5 @@ pub fn Results.csv(self, clocks: Clocks, gun: Moment?) -> Text {
 fn Row.elapsed(self) -> Text {
   [some(start), .., some(finish)] = @times else return ""
   if finish < start { return "" }  // Only an estimated start can be this late.
-  ms = (finish - start).ms()
-  seconds = ms / 1000
-  "{seconds / 3600}:{(seconds / 60 % 60).zero_pad(2)}:{(seconds % 60).zero_pad(2)}.{(ms % 1000).zero_pad(3)}"
+  span_text(finish - start)
 }
