@@ -1,5 +1,6 @@
 // What a race knows about its checkpoints' clocks: the timekeeper's corrections, and how wrong each
 // run let a clock be.
+import bytes { Bytes }
 import ./ledger { LateReason }
 import ./pace { Span }
 
@@ -48,6 +49,8 @@ pub fn span_text(span: Span) -> Text {
 }
 
 pub type Refusal = unknown_checkpoint(Text) | beyond_next_number(Int)
+
+pub Refusal is Bytes
 
 pub Refusal is Shown {
   fn text(self) -> LogLine {

@@ -1,26 +1,71 @@
-// The commands that give and list corrections.
+// The commands that give and list corrections. They ask the merger if one is running, and otherwise
+// use the journal themselves.
 import io
+import tasks
 import ./batch { Batch }
 import ./clocks { Correction }
-import ./race { InUse, Race }
+import ./ledger { Ledger }
+import ./race { Race }
+import ./requests { Answer, Posted, Request }
 
-// Returns once the correction is safe in the journal, or fails with a Refusal and changes nothing.
-pub fn give(folder: Path, correction: Correction) {
-  race.check_exists(folder)
-  turn = race.take_turn(folder, race.max_turn_wait) else fail InUse { folder: folder.display() }
-  ledger = race.read_ledger(folder, turn) else fail InUse { folder: folder.display() }
-  if ledger.clocks.refusal(correction, ledger.count) is some(refusal) { fail refusal }
-  record(folder, correction, turn)
+const max_wait = 10s
+const retry_interval = 10ms
+
+pub data NoAnswer { folder: Text }
+
+pub NoAnswer is Shown {
+  fn text(self) -> LogLine {
+    "the merger that's using {@folder} didn't answer in {max_wait}"
+  }
 }
 
-pub fn list(folder: Path) -> List<Correction> {
+// Returns the race's corrections. A new one is then safe in the journal, and in force. It fails
+// with a Refusal, and changes nothing, if the race has no such checkpoint or number.
+pub fn ask(folder: Path, request: Request) -> List<Correction> {
   race.check_exists(folder)
-  turn = race.take_turn(folder, race.max_turn_wait) else fail InUse { folder: folder.display() }
-  ledger = race.read_ledger(folder, turn) else fail InUse { folder: folder.display() }
-  ledger.clocks.corrections
+  deadline = Clock.monotonic() + max_wait
+  var posted: Posted? = none
+
+  // The merger may stop or crash at any point, and another may start.
+  loop {
+    if race.take_turn(folder, wait: 0s) is some(turn)
+        and race.read_ledger(folder, turn) is some(ledger) {
+      withdraw(posted)
+      return carry_out(folder, request, ledger, turn)
+    }
+
+    if posted is none { posted = requests.post(folder, request) }
+    answer = if posted is some(waiting) { waiting.answer() } else { none }
+    if answer is not none or Clock.monotonic() >= deadline {
+      withdraw(posted)
+      return match take answer {
+        some(:corrections(given)) => given
+        some(:refused(refusal)) => fail refusal
+        none => fail NoAnswer { folder: folder.display() }
+      }
+    }
+
+    _ = tasks.sleep(retry_interval)
+  }
 }
 
-fn record(folder: Path, correction: Correction, _turn: io.Lock) {
+fn withdraw(take posted: Posted?) {
+  if take posted is some(waiting) { waiting.withdraw() }
+}
+
+// `found` is what the journal has. Opening the race changes its folder, so that's left until a
+// correction has been accepted.
+fn carry_out(
+  folder: Path,
+  request: Request,
+  take found: Ledger,
+  _turn: io.Lock,
+) -> List<Correction> {
+  :correct(correction) = request else return found.clocks.corrections
+  if found.clocks.refusal(correction, found.count) is some(refusal) { fail refusal }
+  _ = take found  // It may hold a whole race's readings.
+
   var (opened, ledger) = Race.open_existing(folder, has_turn: true, _ => {})
   opened.commit(Batch.replay([:correction(correction)], edit ledger))
+  ledger.clocks.corrections
 }

@@ -134,6 +134,8 @@ fn finish_race(folder: Path, options: Finish) -> u8 {
   0
 }
 
+fn new_id() -> Int { Random.below(Int.max_value()) }
+
 fn correct(folder: Path, checkpoint: Str, options: Correct) -> u8 {
   (direction, span) = match (options.fast, options.slow) {
     (some(fast), none) => (Direction.fast, fast)
@@ -141,9 +143,8 @@ fn correct(folder: Path, checkpoint: Str, options: Correct) -> u8 {
     else => return cli.report(cli.invalid("marathon", "exactly one of --fast and --slow is needed"))
   }
 
-  id = Random.below(Int.max_value())
-  correction = Correction { id, checkpoint, direction, span, from: options.from }
-  corrections.give(folder, correction) catch e {
+  correction = Correction { id: new_id(), checkpoint, direction, span, from: options.from }
+  _ = corrections.ask(folder, :correct(correction)) catch e {
     return io.report(if e is Refusal(_) { 2 } else { 1 }, "marathon: {e}")
   }
 
@@ -152,7 +153,7 @@ fn correct(folder: Path, checkpoint: Str, options: Correct) -> u8 {
 }
 
 fn list_corrections(folder: Path) -> u8 {
-  given = corrections.list(folder) catch e { return io.report(1, "marathon: {e}") }
+  given = corrections.ask(folder, :list(new_id())) catch e { return io.report(1, "marathon: {e}") }
   for correction in given { Console.print(correction.line()) }
   0
 }

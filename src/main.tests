@@ -217,7 +217,7 @@ test "a correction takes turns with another, and with a command that opens the r
       "correct race finish --slow 1h",
       other,
       reads: ["corrections race"],
-      busy: ["another merger"],
+      busy: ["another merger", "didn't answer"],
     )
   })
 }

@@ -10,7 +10,7 @@ import ./ledger { Ledger }
 import ./spare { Spare }
 
 pub type Race {
-  folder: Path,
+  pub readonly folder: Path,
   journal: io.Appender,
   files: List<DerivedFile>,
   pub readonly ledger: ProofOnly<Ledger>,  // as the journal's last batch left it

@@ -3,6 +3,7 @@ import tasks
 import ./merger { Merger }
 import ./pace { Now }
 import ./race { Race }
+import ./requests { Inbox, Request }
 import ./warnings { Warnings }
 
 pub type Input = bytes(List<u8>) | nothing | hung_up
@@ -36,13 +37,13 @@ const max_closing_reads = 32
 
 pub fn now() -> Now { Now { wall: Clock.now(), steady: Clock.monotonic() } }
 
-pub type Session { race: Race, pub readonly merger: Merger, warnings: Warnings }
+pub type Session { race: Race, pub readonly merger: Merger, warnings: Warnings, inbox: Inbox }
 
 // The merger's batch starts where the journal ends. Only a failed commit breaks this.
 pub spec fn Session.is_in_step(self) -> Bool { identical(@merger.batch.before, @race.ledger) }
 
 pub fn Session.new(take race: Race, take merger: Merger) -> Session {
-  Session { race, merger, warnings: Warnings.new() }
+  Session { inbox: Inbox.new(race.folder), race, merger, warnings: Warnings.new() }
 }
 
 // Runs until the task is canceled. Readings that are still held then stay in the journal, since
@@ -62,7 +63,11 @@ pub fn Session.run(edit self, edit inputs: any Inputs) {
 
     wanted = @merger.wanted(now())
     inputs.wait(wanted, tick)
+
+    // What was sent before a command was given gets its turn first.
+    pending = tasks.uncanceled(forever, () => @inbox.pending())
     @play_round(edit inputs, wanted)
+    if pending is some(request) { tasks.uncanceled(forever, () => @answer(request)) }
     if Clock.monotonic() >= next_mend {
       tasks.uncanceled(forever, () => @race.mend_files())  // A signal would make it fail.
       next_mend = Clock.monotonic() + mend_interval
@@ -108,6 +113,22 @@ fn Session.play_round(edit self, edit inputs: any Inputs, checkpoints: [Size]) {
   for checkpoint in checkpoints { @take_in(checkpoint, inputs.read(checkpoint, share_bytes)) }
   @merger.advance(started)
   @commit()
+}
+
+fn Session.answer(edit self, request: Request) {
+  proved require @is_in_step()
+  claim if succeeds { @is_in_step() }
+
+  if request is :correct(correction) {
+    if @merger.ledger.clocks.refusal(correction, @merger.ledger.count) is some(refusal) {
+      return @inbox.reply(request, :refused(refusal))
+    }
+
+    @merger.correct(correction)
+    @commit()
+  }
+
+  @inbox.reply(request, :corrections(@merger.ledger.clocks.corrections))
 }
 
 // What's in a pipe is lost when it's closed, so that comes straight after finding it empty.

@@ -2,20 +2,23 @@
 import file_details
 import io
 import system { FakeDisk, FakeLog }
-import server/scenarios { read_file, run_command }
+import server/scenarios { read_file, run_command, start_command, wait }
 import ./batch { Batch }
+import ./corrections
 import ./events { OutputFile }
-import ./helpers { timing }
+import ./helpers { correction, timing }
 import ./journal
 import ./ledger { Ledger }
 import ./pace { Timing }
+import ./requests { Request }
 
 // Each pipe gives its inputs in turn, one for each read. A flood repeats them forever.
 data ScriptedPipe {
   inputs: List<Input>,
   is_flood: Bool = false,
   is_empty_until: Moment = Moment.epoch(),
-  stalled_read: Size? = none,  // The whole machine stalls for a second during this one.
+  stalled_read: Size? = none,  // The whole machine stalls during this one.
+  stall: Duration = 1s,
   reads: Size = 0,
 }
 
@@ -28,7 +31,7 @@ ScriptedPipes is Inputs {
   fn read(edit self, checkpoint: Size, max_bytes: Size) -> Input {
     edit pipe = @pipes[checkpoint]
     if Clock.now() < pipe.is_empty_until { return :nothing }
-    if pipe.stalled_read == pipe.reads { _ = tasks.sleep(1s) }
+    if pipe.stalled_read == pipe.reads { _ = tasks.sleep(pipe.stall) }
     turn = if pipe.is_flood { pipe.reads % pipe.inputs.size } else { pipe.reads }
     if edit pipe.inputs.get(turn) is some(:bytes(bytes)) and bytes.size > max_bytes {
       rest = bytes.split_off(max_bytes)
@@ -64,6 +67,15 @@ fn merge(take start: ScriptedPipe, take finish: ScriptedPipe, lasts: Duration) -
     1
   }
 }
+
+// Prints the ids of the race's corrections.
+fn ask(request: Request) -> u8 {
+  given = corrections.ask("race", request) catch e { return io.report(1, "{e}") }
+  for one in given { Console.print("{one.id}") }
+  0
+}
+
+fn id_argument() -> Int { Env.args()[1].to_int() else panic("that isn't an id") }
 
 fn scripted_main() -> u8 {
   silent = ScriptedPipe { inputs: [] }
@@ -108,6 +120,16 @@ fn scripted_main() -> u8 {
       ScriptedPipe { inputs: [reading(2, 0s)], stalled_read: 0 },
       lasts: 2s,
     )
+    "fast_finish" => merge(
+      silent,
+      ScriptedPipe { inputs: [reading(1, -1h)], is_empty_until: Clock.now() + 500ms },
+      lasts: 1s,
+    )
+    "long_stall" =>
+      merge(ScriptedPipe { inputs: [], stalled_read: 0, stall: 15s }, silent, lasts: 20s)
+    "correct" => ask(:correct(correction("finish", 1h, id: id_argument())))
+    "correct_half" => ask(:correct(correction("half", 1h)))
+    "list" => ask(:list(id_argument()))
     else => merge(silent, silent, lasts: 1s)
   }
 }
@@ -197,6 +219,53 @@ test "whatever fails, no reading is repeated or skipped, and no line is taken ba
     expect numbers == List.filled_by(numbers.size, i => "#{i + 1}")
     expect column("feed", 0).is_sorted()
     expect (read_file("race/feed") else "").starts_with(shown.cut('\0').0)
+  })
+}
+
+test "a running merger takes corrections from several commands at once, each once" with scenarios {
+  with_machine(() => {
+    merger = start_command("fast_finish")
+    wait(50ms)
+    commands = [1, 2, 3].map(id => start_command("correct {id}"))
+    for command in commands { expect command.wait_for_exit(1s) == 0 }
+    expect run_command("correct_half").stderr.contains("half")
+    expect run_command("list 4").stdout.lines().sorted() == ["1", "2", "3"]
+    expect merger.exit_code() is none and merger.wait_for_exit(1s) == 0
+    expect column("feed", 2) == ["1"] and merger.stderr() == ""
+    expect read_file("race/.request") is none and read_file("race/.answer") is none
+  })
+}
+
+test "a command that gives up or is killed while the merger is stalled has no effect"
+    with scenarios {
+  with_machine(() => {
+    merger = start_command("long_stall")
+    wait(1s)
+    command = start_command(each("correct 1", "list 1"))
+    expect command.wait_for_exit(9900ms) is none
+    if each(false, true) { command.signal(:kill) } else { expect command.wait_for_exit(200ms) == 1 }
+    wait(each(1s, 5s))
+    listed = run_command("list 2")
+    expect listed.exit_code == 0 and listed.stdout == "" and merger.wait_for_exit(10s) == 0
+  })
+}
+
+test "whatever fails, a confirmed correction stays in force, and none counts twice" with scenarios {
+  set_time_limit(120s)
+  with_machine(() => {
+    expect run_command("idle").exit_code == 0
+    exit_code = simulate(() => {
+      merger = start_command("idle")
+      wait(50ms)
+      outcome = run_command("correct 1")
+      _ = merger.wait_for_exit(1m)
+      outcome.exit_code
+    })
+
+    expect run_command("fast_finish").exit_code == 0
+    listed = run_command("list 2").stdout
+    expect listed == "1\n" or (listed == "" and exit_code != 0)
+    expect column(if listed == "" { "late" } else { "feed" }, 2) == ["1"]
   })
 }
 
