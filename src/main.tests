@@ -1,4 +1,5 @@
 // These tests run the real main on a simulated machine. The scripts in test/ use real pipes.
+import codec
 import time
 import server/scenarios { CommandResult, main_host, read_file, run_command, write_file }
 import ./batch { Batch }
@@ -219,5 +220,29 @@ test "a correction takes turns with another, and with a command that opens the r
       reads: ["corrections race"],
       busy: ["another merger", "didn't answer"],
     )
+  })
+}
+
+// The last version without corrections wrote this, in a run with --max-age 1m.
+const old_journal = [
+  "TVJHMQAAABUWu335gVzxYcGgxGJFc3RhcnRGZmluaXNoTVJHMQAAAC4v2LlwgVzxYcLFeYMeNptSxXkeUBaydmVkBkZm",
+  "aW5pc2iCuITYxgEegJkcoGRkBsDI+k1SRzEAAAAr/HlTtIFc8WHCxXmDHjabUsV5Hrq3tnZlZAZFc3RhcnSCuITYxgEe",
+  "AHrmdGVkBuBNUkcxAAAADyTmm9WBXPFhwcgXHgB65nRlZAY=",
+]
+
+test "a journal from before corrections gives the same lines, and can be corrected" with scenarios {
+  with_tool(() => {
+    write_file("race/journal", codec.from_base64(old_journal.join("")) else panic("it's base64"))
+    _ = output_of("correct race finish --slow 1h")
+    _ = output_of("correct race start --fast 2h")  // This is within the default --max-age.
+    expect results() == """
+      place,bib,elapsed,start,finish,notes
+      1,1,2:00:30.000,2027-01-06T09:59:36.000Z,2027-01-06T12:00:06.000Z,start corrected; finish corrected
+
+      """
+
+    expect read_file("race/feed") == "2027-01-06T11:59:36.000Z start 1 #2\n"
+    expect read_file("race/late")
+      == "2027-01-06T11:00:06.000Z finish 1 #1 clock_behind received=2027-01-06T12:00:06.121040Z\n"
   })
 }
