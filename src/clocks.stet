@@ -21,7 +21,6 @@ const unrecorded_tolerance = Tolerance { max_ahead: 1m, max_age: 24h }
 data RunTolerance { from: Int, tolerance: Tolerance }
 
 pub type Direction = fast | slow
-pub type ErrorSpan = Span where it % 1ms == 0s, "has to be a whole number of milliseconds"
 pub type ReadingNumber = Int where 1 <= it
 
 // The checkpoint's clock is that much fast or slow, in its readings numbered `from` or later.
@@ -29,11 +28,13 @@ pub data Correction {
   id: Int,  // This tells a correction that's given again from one that's only delivered again.
   checkpoint: Text,
   direction: Direction,
-  span: ErrorSpan,
+  span: Span,
   from: ReadingNumber,
 }
 
 pub fn Correction.covers(self, checkpoint: Str, number: Int) -> Bool {
+  claim result == (checkpoint == @checkpoint and number >= @from)
+
   @from <= number and @checkpoint == checkpoint
 }
 
@@ -97,6 +98,19 @@ pub fn Clocks.correct(edit self, take correction: Correction) {
 
 // Returns the true time of the reading with that number, which was sent with the time `stamp`.
 pub fn Clocks.corrected(self, checkpoint: Str, number: Int, stamp: Moment) -> Moment {
+  // Only the latest correction that covers a reading applies, so they never add up.
+  claim every i, given in @corrections {
+    if given.covers(checkpoint, number)
+        and every later in @corrections[i + 1..] { not later.covers(checkpoint, number) } {
+      result == if given.direction is :fast { stamp - given.span } else { stamp + given.span }
+    }
+  }
+
+  // A mistake can't move another checkpoint's reading, or one from before its number.
+  claim if result != stamp {
+    any given in @corrections { given.checkpoint == checkpoint and given.from <= number }
+  }
+
   latest = @corrections.last_where(given => given.covers(checkpoint, number)) else return stamp
   match latest.direction {
     :fast => stamp - latest.span

@@ -61,6 +61,11 @@ fn carry_out(
   take found: Ledger,
   _turn: io.Lock,
 ) -> List<Correction> {
+  // A correction is only confirmed once it's in the journal.
+  claim if succeeds and request is :correct(given) {
+    any Race.commit(_, batch) returned _ { batch.events.has(:correction(given)) }
+  }
+
   :correct(correction) = request else return found.clocks.corrections
   if found.clocks.refusal(correction, found.count) is some(refusal) { fail refusal }
   _ = take found  // It may hold a whole race's readings.

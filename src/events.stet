@@ -61,6 +61,15 @@ pub fn Event.apply(self, edit ledger: Ledger, edit output: Output) {
     }
   }
 
+  // A correction gives no line, and changes no reading that's held. No event forgets one.
+  claim (old ledger).clocks.corrections.is_prefix_of(ledger.clocks.corrections)
+  claim if self is :correction(correction) {
+    ledger.clocks.corrections.has(correction)
+      and identical(output, old output)
+      and identical(ledger.held, old ledger.held)
+      and ledger.published == old ledger.published
+  }
+
   match self {
     :course(names) => {
       ledger.add_checkpoints(names)

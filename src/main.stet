@@ -8,7 +8,7 @@ import cli
 import io
 import sockets
 import time
-import ./clocks { Correction, Direction, ErrorSpan, ReadingNumber, Refusal }
+import ./clocks { Correction, Direction, ReadingNumber, Refusal }
 import ./corrections
 import ./finish
 import ./merger { Merger }
@@ -41,6 +41,8 @@ data Finish {
 }
 
 Finish is cli.Cli { gun as "--gun TIME" }
+
+type ErrorSpan = Span where it % 1ms == 0s, "has to be a whole number of milliseconds"
 
 data Correct {
   fast: ErrorSpan?,         // how far ahead the clock is

@@ -5,7 +5,7 @@ import ./clocks { Correction }
 import ./events { Event, ReceivedScrap }
 import ./ledger { Arrival, Ledger }
 import ./lines { Message, Reading, Splitter }
-import ./pace { Now, Pace, Timing }
+import ./pace { Now, Pace, Timing, distant_past }
 
 type Checkpoint { name: Text, splitter: Splitter, allowance: Allowance }
 
@@ -86,6 +86,22 @@ pub fn Merger.hang_up(edit self, checkpoint: Size, now: Now) {
 
 // The checkpoint may be one that only an earlier run named.
 pub fn Merger.correct(edit self, correction: Correction) {
+  claim @ledger.clocks.corrections.has(correction)
+
+  // What it sent before no longer counts as passed. However mistaken it is, it doesn't move the
+  // feed or touch another checkpoint's progress.
+  claim @ledger.published == old @ledger.published
+  claim if @checkpoints.any(checkpoint => checkpoint.name == correction.checkpoint) {
+    any i, checkpoint in @checkpoints {
+      checkpoint.name == correction.checkpoint and @pace.checkpoints.get(i)?.reached == distant_past
+    }
+  }
+
+  claim every i, checkpoint in @checkpoints {
+    checkpoint.name == correction.checkpoint
+      or @pace.checkpoints.get(i) == (old @pace).checkpoints.get(i)
+  }
+
   @record(:correction(correction))
   if @checkpoints.find_where(checkpoint => checkpoint.name == correction.checkpoint) is some(i) {
     @pace.forget_progress(i)

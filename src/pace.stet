@@ -14,7 +14,7 @@ pub data Timing {
 pub data Now { wall: Moment, steady: MonotonicTime }
 
 // This is 13,000 years before any time that a checkpoint can send.
-const distant_past = Moment.from_seconds(-500_000_000_000)
+pub const distant_past = Moment.from_seconds(-500_000_000_000)
 
 pub fn Timing.tolerance(self) -> Tolerance {
   Tolerance { max_ahead: @max_ahead, max_age: @max_age }

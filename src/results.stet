@@ -1,5 +1,5 @@
 // The final results, from the feed and the late readings together.
-import ./clocks { Clocks, span_text }
+import ./clocks { Clocks, Tolerance, span_text }
 import ./events { Output }
 import ./ledger { Entry, LateReason }
 import ./lines { Bib }
@@ -21,6 +21,9 @@ data Sighting { time: Moment, stamp: Moment, late: LateReason?, is_corrected: Bo
 // Applies the correction that covers the reading now, which may not be the one that it arrived
 // under.
 fn Line.sighting(self, clocks: Clocks) -> Sighting {
+  claim result.stamp == clocks.corrected(@checkpoint, @number, @sent)
+  claim result.time == if result.is_estimate() { @received } else { result.stamp }
+
   stamp = clocks.corrected(@checkpoint, @number, @sent)
   late = if stamp == @time {
     @late
@@ -32,6 +35,21 @@ fn Line.sighting(self, clocks: Clocks) -> Sighting {
   var sighting = Sighting { time: stamp, stamp, late, is_corrected }
   if sighting.is_estimate() { sighting.time = @received }
   sighting
+}
+
+// Its run put it down to a bad clock just if its time was beyond that run's tolerance.
+spec fn Line.was_judged_by(self, tolerance: Tolerance) -> Bool {
+  (@late is some(:clock_ahead | :clock_behind))
+    == (@time - @received > tolerance.max_ahead or @received - @time > tolerance.max_age)
+}
+
+// A reading gives the same time and rank whatever correction it arrived under, and whichever file
+// that put it in.
+pub proof fn earlier_corrections_leave_no_trace(line: Line, other: Line, clocks: Clocks) {
+  require other == Line { ..line, time: other.time, late: other.late }
+  require line.was_judged_by(clocks.tolerance(line.number))
+  require other.was_judged_by(clocks.tolerance(line.number))
+  claim line.sighting(clocks).rank() == other.sighting(clocks).rank()
 }
 
 fn Sighting.is_estimate(self) -> Bool { @late is some(:clock_ahead | :clock_behind) }

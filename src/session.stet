@@ -119,6 +119,13 @@ fn Session.answer(edit self, request: Request) {
   proved require @is_in_step()
   claim if succeeds { @is_in_step() }
 
+  // A correction is only confirmed once it's in the journal.
+  claim before Inbox.reply(_, answered, answer) {
+    if answered is :correct(correction) and answer is :corrections(_) {
+      any Race.commit(_, batch) returned _ { batch.events.has(:correction(correction)) }
+    }
+  }
+
   if request is :correct(correction) {
     if @merger.ledger.clocks.refusal(correction, @merger.ledger.count) is some(refusal) {
       return @inbox.reply(request, :refused(refusal))
