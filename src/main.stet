@@ -45,8 +45,8 @@ Finish is cli.Cli { gun as "--gun TIME" }
 type ErrorSpan = Span where it % 1ms == 0s, "has to be a whole number of milliseconds"
 
 data Correct {
-  fast: ErrorSpan?,         // how far ahead the clock is
-  slow: ErrorSpan?,         // how far behind it is
+  fast: List<ErrorSpan>,    // how far ahead the clock is
+  slow: List<ErrorSpan>,    // how far behind it is
   from: ReadingNumber = 1,  // only correct the readings numbered N or later
 }
 
@@ -140,8 +140,8 @@ fn new_id() -> Int { Random.below(Int.max_value()) }
 
 fn correct(folder: Path, checkpoint: Str, options: Correct) -> u8 {
   (direction, span) = match (options.fast, options.slow) {
-    (some(fast), none) => (Direction.fast, fast)
-    (none, some(slow)) => (Direction.slow, slow)
+    ([fast], []) => (Direction.fast, fast)
+    ([], [slow]) => (Direction.slow, slow)
     else => return cli.report(cli.invalid("marathon", "exactly one of --fast and --slow is needed"))
   }
 

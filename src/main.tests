@@ -181,6 +181,7 @@ test "a correction that's refused changes nothing, and nor does a listing" with 
     before = main_host().edit_disk(disk => copy disk.files)
     for (options, named) in [
       ("--fast 8s --slow 1h", "--fast"),
+      ("--fast 1h --fast 8s", "--fast"),
       ("", "--slow"),
       ("--fast 8s --from 0", "--from"),
       ("--fast 1500us", "--fast"),
