@@ -39,3 +39,9 @@ stop_merger
 seq 505000 > expected
 cut -d ' ' -f 3 race/feed | cmp - expected
 test ! -s race/late
+
+# And a race of that size can be corrected.
+"$PROGRAM" correct race backlog --fast 8s --from 5001 > /dev/null
+"$PROGRAM" finish race > /dev/null
+test "$(grep -c 'backlog corrected$' race/results.csv)" = 500000
+cmp whole race/feed
