@@ -22,10 +22,10 @@ A reader writes a line of `TIME BIB` for each runner, with the time in RFC 3339,
 
 | File | What it has |
 |-|-|
-| feed | `TIME CHECKPOINT BIB #NUMBER`. Readings are numbered as they're journaled |
+| feed | `TIME CHECKPOINT BIB #NUMBER`. Readings are numbered as they're journaled. If the time was corrected, a line here or in late ends with `stamp=TIME`, the time sent |
 | late | The same, and then `too_late`, `clock_ahead`, `clock_behind` or `still_ahead`, and when it was received |
 | scraps | Lines that were `cut_off`, `unreadable` or `too_long`, to be made out by hand |
-| results.csv | Each runner's place, elapsed time and time at each checkpoint, with notes on any late reading that was used, and on a checkpoint whose readings were `before_gun` or `out_of_order` |
+| results.csv | Each runner's place, elapsed time and time at each checkpoint, with notes on any late or `corrected` reading that was used, and on a checkpoint whose readings were `before_gun` or `out_of_order` |
 | journal | The record that the others are rebuilt from. It's the one to back up |
 
 | Option | Default | What it sets |
@@ -41,6 +41,21 @@ There are two limits to know of:
 - **A writer must begin with a whole line, or a torn bib may be published.** A pipe doesn't show where writers change. So if one vanishes inside a bib, and the next begins with a bare newline, that part of a bib can be taken for a runner's.
 - **A checkpoint that's first named in a run of its own becomes the finish,** until a run names every pipe in order. A short run is enough to mend that.
 
+## Correcting a clock
+A clock that's badly wrong shows in the late file. Take a reading that was sent as the runner passed, and not in a backlog, and compare its time with when it was received:
+
+    $ grep ' finish ' race/late | tail -n 1
+    2026-10-04T11:20:00.250Z finish 1 #1 clock_ahead received=2026-10-04T10:20:01.000Z
+
+That time is an hour later than it was received, less a moment on the way, so the clock is an hour fast. A slow clock's times are earlier, and its lines say `too_late` or `clock_behind`. A backlog looks like that too, so check that the gap is the same on several lines. If a line has a `stamp=`, compare that time, since corrections don't add up. A clock that's only seconds out may have no late lines, and then you have to compare the reader with this machine.
+
+    $ out/marathon correct race finish --fast 1h
+    finish fast 1:00:00.000 from #1
+
+Use `--slow` for a clock that's behind. It works during a run or after it, and once that line is printed, the correction is safe and in force. New readings are corrected as they arrive, and those already journaled keep their times in the feed and the late file. The results use corrected times for all of them, so run `finish` again if you already have.
+
+If a clock went wrong partway, as when its reader rebooted, add `--from N` with the number of its first wrong reading. Only the latest correction that covers a reading applies, and `--fast 0s` undoes them. `out/marathon corrections race` lists them in the order given. Both commands exit with 1 if a running merger hasn't answered in ten seconds, and the list then shows whether it took the correction.
+
 ## What's proved
 Events are journaled in batches, and every line of the feed and the late file comes from one, whether in a run, in `finish` or in a recovery.
 
@@ -54,17 +69,23 @@ Events are journaled in batches, and every line of the feed and the late file co
 These proofs stop short of the bytes on disk. Turning readings into text, framing and reading the journal, and repairing the files or putting them back are only tested.
 
 **Clocks**
-- A running merger only moves the feed past a checkpoint to times that are a whole wait ago, whatever the others send. A reading with a believable time is late only if the feed has passed it. So during a run, no other clock can make a reading late if it's in order and is read within the wait.
+- A running merger only moves the feed past a checkpoint to times that are a whole wait ago, whatever the others send or are corrected by. A reading with a believable time is late only if the feed has passed it. So during a run, no other clock can make a reading late if it's in order and is read within the wait.
 - A run only takes the feed past this machine's clock if it has two or more checkpoints, and all of them have passed that time. `finish` never does. It doesn't wait for anyone, though, so a reading that was taken before it and is sent after it may be too late.
 - A time beyond `--max-ahead` or `--max-age` is never held for the feed, starts no wait, and doesn't count as its checkpoint's progress.
 - The limit that the waits put on the feed only moves to a reading whose own wait is up, counting from both its arrival and its time. That each reading's wait is started, and that the feed keeps to that limit, is only tested.
 - When the merger checks what's due, it publishes every reading that all the checkpoints and this machine's clock have passed.
 
-These proofs take the options and the time as they're passed in. That the right ones are passed, and that every round checks what's due, is only tested.
+A checkpoint's times here are its corrected ones. These proofs take the options and the time as they're passed in. That the right ones are passed, and that every round checks what's due, is only tested.
+
+**Corrections**
+- A time is moved by exactly the latest correction that covers its reading, and not at all if none does.
+- A correction gives no line, changes no held reading, and doesn't move the feed or another checkpoint's progress. It wipes its own checkpoint's progress, and no later event forgets it.
+- A merger only confirms a correction, and a command that's on its own only succeeds, after it has been synced to the journal. Passing the request and the answer between them is only tested.
+- A reading gives the results the same time and rank whichever correction it arrived under, if its run judged it by the options that the journal has for it. That the journal has the right options, the rows and places that follow, and the notes are only tested.
 
 **Pipes and results**
 - What one checkpoint sends doesn't touch another's allowance, progress or unfinished line, and neither does its hanging up. Only a checkpoint that has spent its own allowance is left off the list to be read. How an allowance is spent and earned back, and that each pipe on the list gets its turn, are only tested.
-- Every reading that's parsed is recorded as it was sent, and a hang-up never makes one. The parsing is only tested.
+- Every reading that's parsed is recorded with its bib, its corrected time and the time that was sent, and a hang-up never makes one. The parsing is only tested.
 - A stop closes each pipe with no commit after its last read of it, and before the last sync. That it takes every pipe, empties it first and takes in all that it read is only tested.
 - The results have a row for every runner in the feed and late readings that they're given. That they're given all of them, and which times and places they get, and the CSV text, are only tested.
 - With a gun time, no row has a time from before it, or is ranked by one. That the gun is passed in, that later readings still count, and the notes are only tested.
@@ -74,6 +95,8 @@ These proofs take the options and the time as they're passed in. That the right 
 - That held readings come out when their wait is up, and not before. The feed is compared with a plain model of the rules, second by second, and across restarts.
 - That a stall in the middle of a round makes no prompt reading late.
 - That a flood can't starve the other pipes or quickly fill the disk, and that a stop empties a full pipe of 1 MB.
+- That the results' times and places are as if the clocks had been set, whenever the corrections were given, and that a journal from before corrections can be corrected.
+- That corrections which are given at once, or while the merger is killed, each count once, and that one which gave up on a paused merger has no effect.
 - That each option reaches its rule, in the built program.
 - Torn lines, and reopened, replaced and swapped pipes.
 - That a file that's removed, replaced or changed in length during a run or a stop is put back, with a warning.
@@ -86,4 +109,4 @@ These proofs take the options and the time as they're passed in. That the right 
 - Each batch's checksum when the journal is read, and that the feed, late and scraps files match the journal at every start.
 - Indexes and arithmetic that the compiler couldn't prove safe. It isn't proved that the merger never panics, and a panic is recovered from like any crash.
 
-On a 4-core machine, a whole race of 60,000 runners and 20 checkpoints, dumped at once, was journaled in under a second and took 280 MB of memory.
+On a 4-core machine, a whole race of 60,000 runners and 20 checkpoints, dumped at once, was journaled in under a second and took 280 MB of memory. A correction took under 0.1 s while that was running, and under 2 s once it had stopped.
