@@ -78,7 +78,7 @@ These proofs stop short of the bytes on disk. Turning readings into text, framin
 A checkpoint's times here are its corrected ones. These proofs take the options and the time as they're passed in. That the right ones are passed, and that every round checks what's due, is only tested.
 
 **Corrections**
-- A time is moved by exactly the latest correction that covers its reading, and not at all if none does.
+- A time is moved by exactly the latest correction that covers its reading, and not at all if none does. That the right checkpoint and number are passed in is only tested.
 - A correction gives no line, changes no held reading, and doesn't move the feed or another checkpoint's progress. It wipes its own checkpoint's progress, and no later event forgets it.
 - A merger only confirms a correction, and a command that's on its own only succeeds, after it has been synced to the journal. Passing the request and the answer between them is only tested.
 - A reading gives the results the same time and rank whichever correction it arrived under, if its run judged it by the options that the journal has for it. That the journal has the right options, the rows and places that follow, and the notes are only tested.
