@@ -1,7 +1,7 @@
 # Notes
 
 ## Open questions
-- **Is it enough that rule 13 covers readings that are in order and are read within the wait,** as rule 4 does? A mistaken correction can make an old backlog look current, and the merger can't tell that from a checkpoint that has caught up. Rule 3 then has it published when its wait is up, so another checkpoint that's still further behind than `--wait` and `--max-lag` is too late for the feed. Its readings still count in the results.
+- **Is the late file the right place for a repeat?** The ticket only says that one isn't announced, and rule 1 leaves nowhere else. So with `--once-within`, most of the late file may be repeats, and `finish` counts them in its `late:`. A file of their own would need rule 1 changed.
 
 ## Rules that must always hold
 1. Every journaled reading ends up in the feed or the late file exactly once, even after a crash.
@@ -16,7 +16,9 @@
 10. No reading waits for a warning to be read.
 11. Times and places in the results depend on which correction applies to each reading, and never on whether it was given before or after the reading came.
 12. A confirmed correction survives a crash, and no correction changes, repeats or removes a line of the feed or late file.
-13. A mistaken correction can't make another checkpoint's readings late.
+13. A mistaken correction can't make another checkpoint's readings late, if they're in order and are read within the wait.
+14. With `--once-within`, the announcer is never given a bib again at one checkpoint within SPAN, and every other reading whose turn comes is announced.
+15. `--once-within` changes nobody's time or place in the results.
 
 ## Other rules
 **The feed**
@@ -30,10 +32,18 @@
 - A line that's sent twice is two readings.
 - `finish` doesn't wait for any checkpoint, and never takes the feed past this machine's clock. A held reading whose time hasn't come goes to the late file as `still_ahead`, and counts in the results at the time that it gave.
 
+**Repeats**
+- A reading is a repeat if, when its turn comes, the feed has that bib at that checkpoint at the same time or at most SPAN earlier. That goes by the times that the feed shows, whichever run wrote them and whatever has been corrected since.
+- The SPAN is that of the run in which the turn comes, even if an earlier run received the reading. `finish` uses the latest run's, or none if that had none.
+- A repeat goes to the late file as `repeat`, with no warning. In the results it counts as it would have in the feed, with no note.
+- A repeat is held like any reading, and shows that its checkpoint is sending and how far it has got. It doesn't move the feed, so it makes no other reading too late.
+- A reading that's too late, is from a bad clock or is `still_ahead` never has a turn. It keeps that reason even if it was sent before, and makes no other a repeat.
+
 **Corrections**
 - A reading or a heartbeat is corrected before any other rule judges it, so a time in these notes is a corrected one.
 - Every correction is listed as it was given, and makes its checkpoint's earlier times stop counting as passed, even if it repeats the last. It doesn't change whether the checkpoint is quiet, or any held reading's wait.
 - Any checkpoint that a run has named can be corrected, even if the present run leaves it out.
+- A mistaken correction can make an old backlog look current. That's published when its wait is up, so another checkpoint that's further behind than `--wait` and `--max-lag` can be too late for the feed.
 - A negative SPAN is a bad command line. A `--from` beyond the race's next number also exits with 2, and changes nothing.
 - A correction publishes nothing. With no merger running, it opens the race as a start does, so it copies the journal, and is refused if a start would be.
 - A start or `finish` waits up to ten seconds for a `correct` or `corrections` that has the journal open. Those two wait as long for `finish`, and for each other.
