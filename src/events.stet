@@ -1,8 +1,9 @@
-// What the journal records, and the lines that follow from it. An event holds a decision and not
-// the settings behind it, so a replay gives the same lines under any options and at any time.
+// What the journal records, and the lines that follow from it. Those depend on nothing but the
+// events, so a replay gives the same lines under any options and at any time.
 import ./clocks { Correction, Tolerance }
-import ./ledger { Arrival, Entry, Late, LateReason, Ledger }
+import ./ledger { Arrival, Entry, Late, LateReason, Ledger, Turns }
 import ./lines { Scrap }
+import ./pace { Span }
 
 pub type Event =
   | course(List<Text>)  // A run has begun, with these checkpoints.
@@ -12,6 +13,7 @@ pub type Event =
   | give_up  // The race was finished, so what's still held goes to the late file.
   | correction(Correction)
   | tolerance(Tolerance)  // This run's, for the results to judge a corrected reading by.
+  | once_within(Span?)    // What makes a reading a repeat from now on. With none, nothing does.
 
 pub data ReceivedScrap { checkpoint: Text, scrap: Scrap, received: Moment }
 
@@ -79,10 +81,15 @@ pub fn Event.apply(self, edit ledger: Ledger, edit output: Output) {
       output.late.push(late)
     }
     :scrap(scrap) => output.scraps.push(scrap)
-    :publish(through) => output.feed.append(ledger.publish(through))
+    :publish(through) => {
+      Turns { feed, repeats } = ledger.publish(through)
+      output.feed.append(feed)
+      output.late.append(repeats)
+    }
     :give_up => output.late.append(ledger.give_up())
     :correction(correction) => ledger.correct(correction)
     :tolerance(tolerance) => ledger.set_tolerance(tolerance)
+    :once_within(span) => ledger.set_once_within(span)
   }
 }
 

@@ -1,7 +1,9 @@
 // Numbers the readings, holds them, and gives each one out once: to the feed, in time order, or as
 // late. It doesn't decide when to publish, so its claims hold whatever the clocks do.
+import ./announced { Announced }
 import ./clocks { Clocks, Correction, Tolerance }
 import ./lines { Reading }
+import ./pace { Span }
 
 pub data Arrival {
   checkpoint: Text,
@@ -22,14 +24,20 @@ pub type LateReason =
   | clock_ahead
   | clock_behind
   | still_ahead  // Its time was believed, but hadn't come yet when the race was finished.
+  | repeat       // Its turn came, but the feed already had that crossing.
 
 pub data Late { entry: Entry, reason: LateReason }
+
+// The readings whose turn has come.
+pub data Turns { feed: List<Entry> = [], repeats: List<Late> = [] }
 
 pub type Ledger {
   pub readonly count: Int = 0,
   pub readonly published: Moment? = none,  // the time of the feed's last reading
   pub readonly held: Heap<Entry> = Heap(),
   pub readonly clocks: Clocks = Clocks.new(),  // kept here so that a replay restores them too
+  pub readonly once_within: Span? = none,      // the latest run's
+  announced: Announced = Announced.new(),
 }
   claim is_heap(@held.items(), comes_before)
   claim every entry in @held.items() { not @has_moved_past(entry.time()) }
@@ -38,6 +46,7 @@ pub fn Ledger.new() -> Ledger { Ledger {} }
 
 pub fn Ledger.add_checkpoints(edit self, names: [Text]) { @clocks.add_checkpoints(names) }
 pub fn Ledger.correct(edit self, take correction: Correction) { @clocks.correct(correction) }
+pub fn Ledger.set_once_within(edit self, span: Span?) { @once_within = span }
 
 pub fn Ledger.set_tolerance(edit self, tolerance: Tolerance) {
   @clocks.set_tolerance(tolerance, from: @count + 1)
@@ -76,29 +85,40 @@ pub fn Ledger.admit(edit self, take arrival: Arrival, refusal: LateReason?) -> L
   none
 }
 
-// Returns the next part of the feed, which is every held reading up to and including that time.
-pub fn Ledger.publish(edit self, through: Moment) -> List<Entry> {
+// Gives every held reading up to and including that time its turn. A repeat doesn't move the feed.
+pub fn Ledger.publish(edit self, through: Moment) -> Turns {
   // No reading is lost or repeated.
-  claim is_permutation(result + @held.items(), (old @held).items()) and @count == old @count
-  claim every entry in result { entry.time() <= through }
+  claim @count == old @count
+  claim is_permutation(
+    result.feed + result.repeats.map(late => late.entry) + @held.items(),
+    (old @held).items(),
+  )
+
+  claim every entry in result.feed { entry.time() <= through }
+  claim every late in result.repeats { late.entry.time() <= through }
   claim every entry in @held.items() { entry.time() > through }
 
   // Time doesn't run backward, within this part or from the last one.
-  claim every i in 1..result.size { result[i - 1].time() <= result[i].time() }
+  claim every i in 1..result.feed.size { result.feed[i - 1].time() <= result.feed[i].time() }
   claim if old @published is some(last) {
-    every entry in result { last <= entry.time() }
+    every entry in result.feed { last <= entry.time() }
   }
 
-  claim @published == if result.last() is some(last) { last.time() } else { old @published }
+  claim @published == if result.feed.last() is some(last) { last.time() } else { old @published }
 
-  var feed = List<Entry>()
+  var turns = Turns {}
   while @held.peek() is some(first) and first.time() <= through {
     entry = @held.pop(comes_before) else panic("the heap has a first entry")
-    @published = entry.time()
-    feed.push(entry)
+    if @once_within is some(span) and @announced.has_within(span, entry) {
+      turns.repeats.push(Late { entry, reason: :repeat })
+    } else {
+      @published = entry.time()
+      @announced.add(entry)
+      turns.feed.push(entry)
+    }
   }
 
-  feed
+  turns
 }
 
 // Returns every held reading as late, without moving the feed.

@@ -209,7 +209,7 @@ fn csv_after_runs(runs: List<List<Text>>, seen_at: List<Text>) -> Text {
     seen(name, 1, minute: hour * 60).apply(edit ledger, edit output)
   }
 
-  output.feed = ledger.publish(at(100_000))
+  output.feed = ledger.publish(at(100_000)).feed
   var results = Results.new()
   results.add(output)
   results.csv(ledger.clocks, gun: none)

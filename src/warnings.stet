@@ -13,7 +13,9 @@ pub fn Warnings.new() -> Warnings { Warnings {} }
 pub fn Warnings.log(edit self, output: Output, now: MonotonicTime) {
   for late in output.late {
     name = late.entry.arrival.checkpoint
-    if @take_turn(name, late.reason.name, now) { Log.line("marathon: {name}: {explain(late)}") }
+    if @take_turn(name, late.reason.name, now) and explain(late) is some(trouble) {
+      Log.line("marathon: {name}: {trouble}")
+    }
   }
 
   for line in output.scraps {
@@ -31,8 +33,9 @@ fn Warnings.take_turn(edit self, checkpoint: Str, reason: Str, now: MonotonicTim
   true
 }
 
-fn explain(late: Late) -> LogLine {
+fn explain(late: Late) -> LogLine? {
   match late.reason {
+    :repeat => none  // Every working mat gives these.
     :too_late => "a reading from {late.entry.time()} came too late for the feed"
     :clock_ahead | :clock_behind | :still_ahead => {
       Arrival { reading, received, stamp, .. } = late.entry.arrival

@@ -22,3 +22,9 @@ test "each checkpoint's trouble is logged once a minute" with Log = FakeLog.new(
   expect Log.lines[0]
     == "marathon: half: its clock says {at(3600)}, and this machine's says {at(0)}"
 }
+
+test "a repeat gets no warning, and doesn't put off another" with Log = FakeLog.new() {
+  var warnings = Warnings.new()
+  warnings.log(Output { late: [late("half", :repeat), late("half", :too_late)] }, now_at(0).steady)
+  expect Log.lines == ["marathon: half: a reading from {at(3600)} came too late for the feed"]
+}
