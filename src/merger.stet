@@ -30,6 +30,10 @@ pub fn Merger.new(names: [Text], timing: Timing, take ledger: Ledger, now: Now) 
   var merger = Merger { batch: Batch.new(ledger), ledger, pace, checkpoints }
   merger.record(:course(names))
   merger.record(:tolerance(timing.tolerance()))
+  if timing.once_within != merger.ledger.once_within {
+    merger.record(:once_within(timing.once_within))
+  }
+
   merger
 }
 

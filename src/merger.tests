@@ -1,11 +1,12 @@
 import ./helpers { at, correction, now_at, reading_event, timing }
+import ./pace { Span }
 
 const start = 0
 const half = 1
 const finish = 2
 
-fn three_checkpoints() -> Merger {
-  Merger.new(["start", "half", "finish"], timing, Ledger.new(), now_at(0))
+fn three_checkpoints(once_within: Span? = none) -> Merger {
+  Merger.new(["start", "half", "finish"], Timing { ..timing, once_within }, Ledger.new(), now_at(0))
 }
 
 fn Merger.send(edit self, checkpoint: Size, bib: Int, time: Int, now: Int) {
@@ -154,6 +155,37 @@ test "each reading has its own run's tolerance, or the defaults if that wasn't j
     == [(1m, 24h), (15s, 1h), (15s, 1h), (15s, 3h)]
 }
 
+test "a repeat shows how far its checkpoint has got, and that it's sending" {
+  var merger = three_checkpoints(once_within: 1m)
+  merger.send(start, bib: 7, time: 0, now: 0)
+  expect merger.feed_at(10) == [7]
+
+  merger.send(half, bib: 1, time: 11, now: 12)
+  merger.send(finish, bib: 2, time: 13, now: 13)
+  expect merger.feed_at(13) == [7]
+  merger.send(start, bib: 7, time: 11, now: 13)
+  expect merger.feed_at(13) == [7, 1] and merger.late() == ["7 repeat"]
+
+  // If the start counted as quiet, bib 2 would only be held until 23.
+  merger.send(start, bib: 7, time: 11, now: 20)
+  expect merger.feed_at(29) == [7, 1] and merger.feed_at(30) == [7, 1, 2]
+}
+
+test "a repeat goes by the times in the feed, and not by those that were sent" {
+  var merger = three_checkpoints(once_within: 5s)
+  merger.send(finish, bib: 7, time: 0, now: 0)
+  expect merger.feed_at(10) == [7]
+  merger.correct(correction("finish", -8s))
+  merger.send(finish, bib: 7, time: 0, now: 10)
+  merger.correct(correction("finish", 1h))
+  merger.send(finish, bib: 7, time: 3610, now: 10)
+  merger.advance(now_at(20))
+  expect merger.batch.output.text(:feed).lines()
+    == ["{at(0)} finish 7 #1", "{at(8)} finish 7 #2 stamp={at(0)}"]
+  expect merger.batch.output.text(:late)
+    == "{at(10)} finish 7 #3 repeat received={at(10)} stamp={at(3610)}\n"
+}
+
 type Pause = Int where 0 <= it <= 12
 type Delay = Int where 0 <= it <= 10
 type ClockError = Int where -5000 <= it <= 5000
@@ -199,7 +231,7 @@ test "whatever one clock says, the others' prompt readings are published in good
 
 // A slow version of the rules for the feed in NOTES.md, with the test's timing written out. All its
 // times are in seconds.
-data Sent { bib: Int, time: Int, arrived: Int }
+data Sent { number: Int, checkpoint: Size, bib: Int, time: Int, arrived: Int }
 data ModelCheckpoint { times: List<Int> = [], heard: Int }
 
 data Model {
@@ -209,9 +241,12 @@ data Model {
   feed: List<Sent> = [],
   late: List<Text> = [],
   corrected_by: [Int; 3] = [0; 3],  // how fast each clock was last said to be
+  once_within: Int? = none,
+  count: Int = 0,
 }
 
-fn Model.restart(edit self, checkpoint_count: Size, now: Int) {
+fn Model.restart(edit self, checkpoint_count: Size, once_within: Int?, now: Int) {
+  @once_within = once_within
   @checkpoints = List.filled(checkpoint_count, ModelCheckpoint { heard: now })
   @this_run = @held.map(reading => Sent { ..reading, arrived: now })
 }
@@ -224,6 +259,7 @@ fn Model.correct(edit self, position: Position, error: Int) {
 // A heartbeat has no bib.
 fn Model.send(edit self, checkpoint: Size, bib: Int?, stamp: Int, now: Int) {
   time = stamp - @corrected_by[checkpoint]
+  if bib is not none { @count += 1 }
   reason = if time > now + 15 {
     "clock_ahead"
   } else if time < now - 3600 {
@@ -233,13 +269,13 @@ fn Model.send(edit self, checkpoint: Size, bib: Int?, stamp: Int, now: Int) {
   } else {
     @checkpoints[checkpoint].times.push(time)
     @checkpoints[checkpoint].heard = now
-    reading = Sent { bib: bib else return, time, arrived: now }
+    reading = Sent { number: @count, checkpoint, bib: bib else return, time, arrived: now }
     @held.push(reading)
     @this_run.push(reading)
     return
   }
 
-  if bib is some(number) { @late.push("{number} {reason}") }
+  if bib is some(runner) { @late.push("{runner} #{@count} {reason}") }
 }
 
 // The feed is in order, so a reading can't wait any longer than a later one whose wait is up.
@@ -252,11 +288,39 @@ fn Model.is_due(self, time: Int, now: Int) -> Bool {
   })
 }
 
-fn Model.feed_at(edit self, now: Int) -> List<Int> {
+fn Model.is_repeat(self, reading: Sent) -> Bool {
+  span = @once_within else return false
+  @feed.any(line => {
+    line.bib == reading.bib
+      and line.checkpoint == reading.checkpoint
+      and reading.time - span <= line.time <= reading.time
+  })
+}
+
+// Returns the bib and the number of each line.
+fn Model.feed_at(edit self, now: Int) -> List<(Int, Int)> {
   due = @held.filter(reading => @is_due(reading.time, now))
   @held.retain(reading => not due.has(reading))
-  @feed.append(due.sorted_by(reading => reading.time))
-  @feed.map(reading => reading.bib)
+  for reading in due.sorted_by(reading => reading.time) {
+    if @is_repeat(reading) {
+      @late.push("{reading.bib} #{reading.number} repeat")
+    } else {
+      @feed.push(reading)
+    }
+  }
+
+  @feed.map(reading => (reading.bib, reading.number))
+}
+
+fn Merger.numbered_feed_at(edit self, now: Int) -> List<(Int, Int)> {
+  @advance(now_at(now))
+  @batch.output.feed.map(entry => (entry.arrival.reading.bib, entry.number))
+}
+
+fn Merger.numbered_late(self) -> List<Text> {
+  @batch.output.late.map(late => {
+    "{late.entry.arrival.reading.bib} #{late.entry.number} {late.reason.name}"
+  })
 }
 
 type Position = Int where 0 <= it <= 2
@@ -265,44 +329,55 @@ type Position = Int where 0 <= it <= 2
 type Choice = Int where 0 <= it <= 11
 const clock_errors = [0, -1, -2, -5, -11, -25, -40, 3, 15, 16, -3600, -3601]
 
+// There are few, so that they repeat.
+type Runner = Int where 0 <= it <= 1
+type SpanChoice = Int where 0 <= it <= 4
+const spans = [0, 1, 2, 5, 1000]
+
 type Action =
   | pause(Pause)
-  | send(Position, clock_error: Choice, is_heartbeat: Bool)
-  | restart(last_checkpoint: Position)
+  | send(Position, Runner, clock_error: Choice, is_heartbeat: Bool)
+  | restart(last_checkpoint: Position, once_within: SpanChoice?)
   | correct(Position, clock_error: Choice)
 
-test "each reading is published in the very second that the rules say" (actions: List<Action>) {
-  var merger = three_checkpoints(), model = Model {}, now = 0
-  var earlier_feed = List<Int>(), earlier_late = List<Text>()
+test "each reading is published in the very second that the rules say" (
+  actions: List<Action>,
+  first_choice: SpanChoice?,
+) {
+  first_span = first_choice.map(choice => spans[choice])
+  var merger = three_checkpoints(first_span.map(Duration.from_seconds)), model = Model {}, now = 0
+  var earlier_feed = List<(Int, Int)>(), earlier_late = List<Text>()
   names: List<Text> = ["start", "half", "finish"]
-  model.restart(3, now)
-  for bib, action in actions + [:pause(12), :pause(12), :pause(12), :pause(12)] {
+  model.restart(3, first_span, now)
+  for id, action in actions + [:pause(12), :pause(12), :pause(12), :pause(12)] {
     match action {
       :pause(seconds) => for _ in 0..seconds {
         now += 1
-        expect earlier_feed + merger.feed_at(now) == model.feed_at(now)
+        expect earlier_feed + merger.numbered_feed_at(now) == model.feed_at(now)
       }
-      :send(position, choice, is_heartbeat) => {
+      :send(position, bib, choice, is_heartbeat) => {
         checkpoint = position % model.checkpoints.size
         time = now + clock_errors[choice]
         line = if is_heartbeat { "{at(time)}\n" } else { "{at(time)} {bib}\n" }
         merger.receive(checkpoint, line, now_at(now))
         model.send(checkpoint, if is_heartbeat { none } else { bib }, time, now)
       }
-      :restart(last) => {
-        earlier_feed.append(merger.feed_at(now))
-        earlier_late.append(merger.late())
-        merger = Merger.new(names[..last + 1], timing, merger.ledger, now_at(now))
-        model.restart(last + 1, now)
+      :restart(last, span_choice) => {
+        earlier_feed.append(merger.numbered_feed_at(now))
+        earlier_late.append(merger.numbered_late())
+        span = span_choice.map(choice => spans[choice])
+        options = Timing { ..timing, once_within: span.map(Duration.from_seconds) }
+        merger = Merger.new(names[..last + 1], options, merger.ledger, now_at(now))
+        model.restart(last + 1, span, now)
       }
       :correct(position, choice) => {
-        merger.correct(correction(names[position], 1s * clock_errors[choice], id: bib))
+        merger.correct(correction(names[position], 1s * clock_errors[choice], id: id))
         model.correct(position, clock_errors[choice])
       }
     }
 
-    expect earlier_feed + merger.feed_at(now) == model.feed_at(now)
-    expect earlier_late + merger.late() == model.late
+    expect earlier_feed + merger.numbered_feed_at(now) == model.feed_at(now)
+    expect earlier_late + merger.numbered_late() == model.late
   }
 
   expect merger.ledger.held.is_empty()

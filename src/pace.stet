@@ -4,10 +4,11 @@ import ./clocks { Tolerance }
 pub type Span = Duration where it >= 0s, "can't be negative"
 
 pub data Timing {
-  wait: Span,       // how long to hold a reading for a checkpoint that's quiet
-  max_lag: Span,    // how much longer to hold it for one that's sending, but is behind
-  max_ahead: Span,  // how far a reading's time may be ahead of the merger's clock
-  max_age: Span,    // how far it may be behind
+  wait: Span,                 // how long to hold a reading for a checkpoint that's quiet
+  max_lag: Span,              // how much longer to hold it for one that's sending, but is behind
+  max_ahead: Span,            // how far a reading's time may be ahead of the merger's clock
+  max_age: Span,              // how far it may be behind
+  once_within: Span? = none,  // how long after its line in the feed a crossing may be read again
 }
 
 // Waits are measured by the steady clock, so setting the machine's date can't shorten them.
