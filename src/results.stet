@@ -106,7 +106,11 @@ pub fn Results.add(edit self, output: Output) {
 
   @runs.extend(output.courses)
   for entry in output.feed { @add_entry(entry, none) }
-  for late in output.late { @add_entry(late.entry, late.reason) }
+
+  // A repeat came in time, and counts as it would have in the feed.
+  for late in output.late {
+    @add_entry(late.entry, if late.reason is :repeat { none } else { late.reason })
+  }
 }
 
 fn Results.add_entry(edit self, entry: Entry, late: LateReason?) {

@@ -3,7 +3,7 @@ import ./helpers { at, correction, now_at, reading_event }
 import ./ledger { Arrival, Ledger }
 import ./lines { Reading }
 import ./merger { Merger }
-import ./pace { Timing }
+import ./pace { Span, Timing }
 
 // Returns the rows of the results, without the header, and with just the hours and minutes of each
 // time of day.
@@ -387,9 +387,10 @@ fn rows_of_race(
   happenings: [Happening],
   shift: fn(Mat, Int) -> Duration,
   gun: Moment?,
+  once_within: Span? = none,
 ) -> List<Text> {
   names: List<Text> = ["start", "half", "finish"]
-  usual = Timing { wait: 10s, max_lag: 1m, max_ahead: 1m, max_age: 24h }
+  usual = Timing { wait: 10s, max_lag: 1m, max_ahead: 1m, max_age: 24h, once_within }
   var merger = Merger.new(names, usual, Ledger.new(), now_at(0))
   var history = List<Event>(), second = 0
   for id, happening in happenings {
@@ -442,6 +443,40 @@ test "whenever corrections are given, times and places are as if the clocks had 
     expect row.cut_last(',').0 == set_rows[i].cut_last(',').0
     for word in ["clock_", "before_gun", "out_of_order"] {
       expect notes_with(word, row) == notes_with(word, set_rows[i])
+    }
+  }
+}
+
+test "a repeat gives a runner's time if the announced reading can't, and gets no note" {
+  history: List<Event> = [
+    :once_within(5m),
+    seen("start", 1, minute: -1),  // standing on the mat before the gun
+    seen("start", 1, minute: 1),
+    seen("finish", 2, minute: 128),
+    seen("half", 2, minute: 129),
+    seen("finish", 2, minute: 130),
+    seen("finish", 1, minute: 131),
+    seen("finish", 1, minute: 132),
+  ]
+
+  expect rows_after(history, gun: at(0)) == ["1,2,,,11:09,11:10,", "2,1,2:10:00.000,09:01,,11:11,"]
+}
+
+test "leaving repeats out of the feed changes nobody's times or place" (
+  happenings: List<Happening>,
+  gun: Small?,
+  span: Small,
+) {
+  fired = gun.map(minute => at(minute * 60))
+  rows = rows_of_race(happenings, (_, _) => 0s, fired, once_within: 40s * span)
+  plain_rows = rows_of_race(happenings, (_, _) => 0s, fired)
+
+  // The notes may differ in `too_late`, since a repeat doesn't move the feed.
+  expect rows.size == plain_rows.size
+  for i, row in rows {
+    expect row.cut_last(',').0 == plain_rows[i].cut_last(',').0 and not row.contains("repeat")
+    for word in ["clock_", "before_gun", "out_of_order", "corrected"] {
+      expect notes_with(word, row) == notes_with(word, plain_rows[i])
     }
   }
 }
