@@ -1,4 +1,4 @@
-// marathon run RACE PIPE...
+// marathon run RACE PIPE... [--once-within SPAN]
 // marathon finish RACE [--gun TIME]
 // marathon correct RACE CHECKPOINT (--fast SPAN | --slow SPAN) [--from N]
 // marathon corrections RACE
@@ -28,13 +28,14 @@ type Command =
 Command is cli.Cli
 
 data Run {
-  wait: Span = 10s,      // how long to hold a reading for a quiet checkpoint
-  max_lag: Span = 1m,    // how much longer to hold it for one that's sending, but is behind
-  max_ahead: Span = 1m,  // a time that's further ahead of this machine's is from a bad clock
-  max_age: Span = 24h,   // and so is a time that's further behind
+  wait: Span = 10s,           // how long to hold a reading for a quiet checkpoint
+  max_lag: Span = 1m,         // how much longer to hold it for one that's sending, but is behind
+  max_ahead: Span = 1m,       // a time that's further ahead of this machine's is from a bad clock
+  max_age: Span = 24h,        // and so is a time that's further behind
+  once_within: Span? = none,  // don't announce a bib again at one checkpoint until this has gone by
 }
 
-Run is cli.Cli
+Run is cli.Cli { once_within as "--once-within SPAN" }
 
 data Finish {
   gun: time.Timestamp?,  // when the race began, in RFC 3339. Earlier readings give no time or place
@@ -108,8 +109,8 @@ fn merge(folder: Path, paths: [Path], names: [Text], timing: Timing) {
 
 fn run(folder: Path, paths: [Path], options: Run) -> u8 {
   names = checkpoint_names(paths) catch e { return cli.report(e) }
-  Run { wait, max_lag, max_ahead, max_age } = options
-  timing = Timing { wait, max_lag, max_ahead, max_age }
+  Run { wait, max_lag, max_ahead, max_age, once_within } = options
+  timing = Timing { wait, max_lag, max_ahead, max_age, once_within }
   (exit_code, _) = sockets.until_signal([:int, :term, :hup], stop_grace, () => {
     // No reading waits for a warning to be read.
     with Log, Unsent = Outbox.new() {

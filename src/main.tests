@@ -27,6 +27,24 @@ test "a bad command line is refused" with scenarios {
 
 expect Run {} == Run { wait: 10s, max_lag: 1m, max_ahead: 1m, max_age: 24h }  // As README.md says.
 
+expect Run {}.once_within is none
+
+test "a span for repeats that's missing, negative or unreadable changes nothing" with scenarios {
+  with_tool(() => {
+    before = main_host().edit_disk(disk => copy disk.files)
+    for span in [" soon", " -5s", "=-1us", "", "=", " 5", " --wait 1s"] {
+      expect is_refused("run race start finish --once-within{span}", 2, "--once-within")
+    }
+
+    expect is_refused("run race half half --once-within 0s", 2, "half")
+    expect is_refused("finish race", 1, "journal")
+    expect main_host().edit_disk(disk => copy disk.files) == before
+
+    write_file("race/journal", "")
+    expect is_refused("finish race --once-within 5s", 2, "--once-within")
+  })
+}
+
 test "a race that was never run can't be finished" with scenarios {
   with_tool(() => { expect is_refused("finish race", 1, "no such file") })
 }
