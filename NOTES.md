@@ -34,7 +34,7 @@
 
 **Repeats**
 - A reading is a repeat if, when its turn comes, the feed has that bib at that checkpoint at the same time or at most SPAN earlier. That goes by the times that the feed shows, whichever run wrote them and whatever has been corrected since.
-- The SPAN is that of the run in which the turn comes, even if an earlier run received the reading. `finish` uses the latest run's, or none if that had none.
+- The SPAN is that of the run in which the turn comes, even if an earlier run received the reading. `finish` uses the latest run's, or none if that had none. A run counts once it has said that it's started.
 - A repeat goes to the late file as `repeat`, with no warning. In the results it counts as it would have in the feed, with no note.
 - A repeat is held like any reading, and shows that its checkpoint is sending and how far it has got. It doesn't move the feed, so it makes no other reading too late.
 - A reading that's too late, is from a bad clock or is `still_ahead` never has a turn. It keeps that reason even if it was sent before, and makes no other a repeat.

@@ -100,8 +100,9 @@ fn merge(folder: Path, paths: [Path], names: [Text], timing: Timing) {
   // The race is locked first, so that a second merger never touches the pipes.
   (race, ledger) = Race.open(folder)
   var inputs = Pipes.open(paths)
-  Log.line("marathon: started. Readings journaled so far: {ledger.count}")
   var running = Session.new(race, Merger.new(names, timing, ledger, session.now()))
+  running.begin()
+  Log.line("marathon: started. Readings journaled so far: {running.merger.ledger.count}")
   running.run(edit inputs)
   held = running.merger.ledger.held.size
   Log.line("marathon: stopped. Readings held for the next run or finish: {held}")

@@ -46,6 +46,14 @@ pub fn Session.new(take race: Race, take merger: Merger) -> Session {
   Session { inbox: Inbox.new(race.folder), race, merger, warnings: Warnings.new() }
 }
 
+// Journals the run's course and options, which `finish` goes by even if the run is then killed.
+pub fn Session.begin(edit self) {
+  proved require @is_in_step()
+  claim if succeeds { @is_in_step() and @merger.batch.events.is_empty() }
+
+  tasks.uncanceled(forever, () => @commit())
+}
+
 // Runs until the task is canceled. Readings that are still held then stay in the journal, since
 // publishing them early could make others late after a restart.
 pub fn Session.run(edit self, edit inputs: any Inputs) {

@@ -9,7 +9,7 @@ import ./events { OutputFile }
 import ./helpers { correction, timing }
 import ./journal
 import ./ledger { Ledger }
-import ./pace { Timing }
+import ./pace { Span, Timing }
 import ./requests { Request }
 
 // Each pipe gives its inputs in turn, one for each read. A flood repeats them forever.
@@ -55,12 +55,19 @@ fn full_pipe(bib: Int) -> Input {
 }
 
 // Runs a merger for that long, and returns its exit code.
-fn merge(take start: ScriptedPipe, take finish: ScriptedPipe, lasts: Duration) -> u8 {
+fn merge(
+  take start: ScriptedPipe,
+  take finish: ScriptedPipe,
+  lasts: Duration,
+  once_within: Span? = none,
+) -> u8 {
   {
     (race, ledger) = Race.open("race")
-    merger = Merger.new(["start", "finish"], Timing { ..timing, wait: 200ms }, ledger, now())
+    options = Timing { ..timing, wait: 200ms, once_within }
+    merger = Merger.new(["start", "finish"], options, ledger, now())
     var pipes = ScriptedPipes { pipes: [start, finish] }
     var session = Session.new(race, merger)
+    session.begin()
     tasks.limit_waits(lasts, () => session.run(edit pipes))
     0
   } catch _ {
@@ -124,6 +131,12 @@ fn scripted_main() -> u8 {
       silent,
       ScriptedPipe { inputs: [reading(1, -1h)], is_empty_until: Clock.now() + 500ms },
       lasts: 1s,
+    )
+    "on_the_mat" => merge(
+      ScriptedPipe { inputs: [reading(1, 20ms), reading(1, 10ms), reading(2, 0s), reading(1, 0s)] },
+      ScriptedPipe { inputs: [reading(1, 0s)] },
+      lasts: 1s,
+      once_within: 1000h,
     )
     "long_stall" =>
       merge(ScriptedPipe { inputs: [], stalled_read: 0, stall: 15s }, silent, lasts: 20s)
@@ -219,6 +232,19 @@ test "whatever fails, no reading is repeated or skipped, and no line is taken ba
     expect numbers == List.filled_by(numbers.size, i => "#{i + 1}")
     expect column("feed", 0).is_sorted()
     expect (read_file("race/feed") else "").starts_with(shown.cut('\0').0)
+  })
+}
+
+test "whatever fails, a crossing is announced once, and each repeat is kept" with scenarios {
+  set_time_limit(120s)
+  with_machine(() => {
+    _ = simulate(() => run_command("on_the_mat"))
+    expect run_command("on_the_mat").exit_code == 0
+    expect column("feed", 1).sorted() == ["finish", "start", "start"]
+    expect column("feed", 2).sorted() == ["1", "1", "2"]
+    numbers = column("feed", 3) + column("late", 3)
+    expect numbers.size >= 5
+    expect numbers.sorted() == List.filled_by(numbers.size, i => "#{i + 1}").sorted()
   })
 }
 

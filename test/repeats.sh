@@ -71,18 +71,20 @@ for end_merger in stop_merger kill_merger; do
 done
 
 # finish_after FIRST_OPTIONS LATEST_OPTIONS FEED: `finish` goes by the latest run, and not by the
-# one that received the readings.
+# one that received the readings, even if it was killed as soon as it had started.
 finish_after() {
   rm -r race
   start_replay --wait 1h $1
   send start 7 00.000 00.000 01.000
   stop_merger
   start_replay --wait 1h $2
-  stop_merger
+  $end_merger
   "$PROGRAM" finish race > /dev/null
   has feed 4 "$3"
 }
 
-finish_after '' '--once-within 5s' '#1'
-finish_after '--once-within 5s' '--once-within 0s' '#1 #3'
-finish_after '--once-within 5s' '' '#1 #2 #3'
+for end_merger in stop_merger kill_merger; do
+  finish_after '' '--once-within 5s' '#1'
+  finish_after '--once-within 5s' '--once-within 0s' '#1 #3'
+  finish_after '--once-within 5s' '' '#1 #2 #3'
+done
