@@ -21,6 +21,9 @@ pub type Batch {
   // Time doesn't run backward.
   claim continues_feed(@before.published, @output.feed, @after.published)
 
+  // Repeats are judged by just the lines that the feed has been given.
+  claim @after.announced.lines == @before.announced.lines + @output.feed
+
   // The output depends on nothing that a replay wouldn't have.
   claim replayed(@before, @events) is some(outcome)
     and identical(outcome.ledger, @after)

@@ -63,6 +63,12 @@ pub fn Event.apply(self, edit ledger: Ledger, edit output: Output) {
     }
   }
 
+  // Repeats are judged by the lines that the feed was given, and by the last span that was
+  // recorded.
+  claim ledger.announced.lines
+    == (old ledger).announced.lines + output.feed[(old output).feed.size..]
+  claim ledger.once_within == if self is :once_within(span) { span } else { old ledger.once_within }
+
   // A correction gives no line, and changes no reading that's held. No event forgets one.
   claim (old ledger).clocks.corrections.is_prefix_of(ledger.clocks.corrections)
   claim if self is :correction(correction) {

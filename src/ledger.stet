@@ -1,6 +1,6 @@
 // Numbers the readings, holds them, and gives each one out once: to the feed, in time order, or as
 // late. It doesn't decide when to publish, so its claims hold whatever the clocks do.
-import ./announced { Announced }
+import ./announced { Announced, is_repeat_of }
 import ./clocks { Clocks, Correction, Tolerance }
 import ./lines { Reading }
 import ./pace { Span }
@@ -37,10 +37,11 @@ pub type Ledger {
   pub readonly held: Heap<Entry> = Heap(),
   pub readonly clocks: Clocks = Clocks.new(),  // kept here so that a replay restores them too
   pub readonly once_within: Span? = none,      // the latest run's
-  announced: Announced = Announced.new(),
+  pub readonly announced: Announced = Announced.new(),
 }
   claim is_heap(@held.items(), comes_before)
   claim every entry in @held.items() { not @has_moved_past(entry.time()) }
+  claim every line in @announced.lines { @published is some(last) and line.time() <= last }
 
 pub fn Ledger.new() -> Ledger { Ledger {} }
 
@@ -105,6 +106,23 @@ pub fn Ledger.publish(edit self, through: Moment) -> Turns {
   }
 
   claim @published == if result.feed.last() is some(last) { last.time() } else { old @published }
+
+  // With a span, no new line repeats any line before it, from this run or an earlier one.
+  claim @announced.lines == old @announced.lines + result.feed and @once_within == old @once_within
+  claim if @once_within is some(span) {
+    every i in (old @announced).lines.size..@announced.lines.size {
+      every j in 0..i {
+        not is_repeat_of(@announced.lines[i], @announced.lines[j], span)
+      }
+    }
+  }
+
+  // A reading is only kept from the announcer if there's a span, and the feed has its crossing.
+  claim every late in result.repeats {
+    late.reason is :repeat
+      and @once_within is some(span)
+      and any line in @announced.lines { is_repeat_of(late.entry, line, span) }
+  }
 
   var turns = Turns {}
   while @held.peek() is some(first) and first.time() <= through {

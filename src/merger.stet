@@ -19,6 +19,11 @@ pub type Merger {
 
 // `ledger` is what earlier runs left. The readings that it holds start their waits again.
 pub fn Merger.new(names: [Text], timing: Timing, take ledger: Ledger, now: Now) -> Merger {
+  claim identical(result.batch.before, old ledger)
+
+  // A run goes by its own span for repeats, or by none, whatever the last one had.
+  claim result.ledger.once_within == timing.once_within
+
   var pace = Pace.new(timing, names.size, now)
   for entry in ledger.held.unordered() { pace.start_wait(entry.time(), now) }
   checkpoints = names.map(name => Checkpoint {
