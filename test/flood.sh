@@ -45,3 +45,12 @@ test ! -s race/late
 "$PROGRAM" finish race > /dev/null
 test "$(grep -c 'backlog corrected$' race/results.csv)" = 500000
 cmp whole race/feed
+
+# If its reader sends it all again, a run with --once-within knows every line.
+"$PROGRAM" correct race backlog --fast 0s > /dev/null
+start_merger backlog silent --wait 1s --once-within 5s
+cut -d ' ' -f 1,3 whole > backlog
+wait_for grep -q ' 505000 #1010000 repeat ' race/late
+stop_merger
+test "$(grep -c ' repeat ' race/late)" = 505000
+cmp whole race/feed
