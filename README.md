@@ -4,7 +4,7 @@ Reads each checkpoint's named pipe, journals the readings, and merges them into 
 ## Running it
 Build it with `stet release -o out/marathon`. Name a folder for the race, and then the pipes in course order. Missing pipes are created, and a checkpoint has its pipe's name.
 
-    out/marathon run race start half finish --wait 2s &
+    out/marathon run race start half finish --wait 2s --once-within 5s &
     sleep 1
     echo "$(date -u +%FT%T.%3NZ) 1042" > start
     sleep 3
@@ -23,9 +23,9 @@ A reader writes a line of `TIME BIB` for each runner, with the time in RFC 3339,
 | File | What it has |
 |-|-|
 | feed | `TIME CHECKPOINT BIB #NUMBER`. Readings are numbered as they're journaled. If the time was corrected, a line here or in late ends with `stamp=TIME`, the time sent |
-| late | The same, and then `too_late`, `clock_ahead`, `clock_behind` or `still_ahead`, and when it was received |
+| late | The same, and then `too_late`, `clock_ahead`, `clock_behind`, `still_ahead` or `repeat`, and when it was received |
 | scraps | Lines that were `cut_off`, `unreadable` or `too_long`, to be made out by hand |
-| results.csv | Each runner's place, elapsed time and time at each checkpoint, with notes on any late or `corrected` reading that was used, and on a checkpoint whose readings were `before_gun` or `out_of_order` |
+| results.csv | Each runner's place, elapsed time and time at each checkpoint, with notes on any late or `corrected` reading that was used, other than for being a `repeat`, and on a checkpoint whose readings were `before_gun` or `out_of_order` |
 | journal | The record that the others are rebuilt from. It's the one to back up |
 
 | Option | Default | What it sets |
@@ -34,12 +34,20 @@ A reader writes a line of `TIME BIB` for each runner, with the time in RFC 3339,
 | `--max-lag` | 1m | How much longer it's held for one that's sending, but is behind |
 | `--max-ahead` | 1m | How far a time may be ahead of this machine's clock before it counts as a bad clock's |
 | `--max-age` | 24h | How far it may be behind. Raise it to replay an old race |
+| `--once-within` | none | How long after a bib is announced at a checkpoint another reading of it there is a repeat |
 
 **Set this machine's clock before the race,** since the checkpoints' clocks are judged by it. NOTES.md has the finer rules.
 
 There are two limits to know of:
 - **A writer must begin with a whole line, or a torn bib may be published.** A pipe doesn't show where writers change. So if one vanishes inside a bib, and the next begins with a bare newline, that part of a bib can be taken for a runner's.
 - **A checkpoint that's first named in a run of its own becomes the finish,** until a run names every pipe in order. A short run is enough to mend that.
+
+## Announcing each crossing once
+A mat reads a chip several times as the runner crosses it, and a reader that reconnects sends its lines again. `--once-within 5s` suits a mat: a reading isn't announced if the feed already has that bib at that checkpoint, at the same time or up to five seconds earlier. The span counts from the announced line, so a runner who stays on the mat is announced again once it has gone by. Keep it shorter than a lap, if the course crosses a mat twice. With `0s`, only the very same time is a repeat, and without the option nothing is.
+
+A repeat goes to the late file, with no warning, and `finish` includes it in its count of late lines. It still counts in the results. To see just the readings that had trouble, run `grep -v ' repeat ' race/late`. A line that's sent again after the feed has moved past its time is `too_late`, as it is without the option.
+
+Give the option to every run. Lines from earlier runs count, whether or not they had it, and `finish` treats the readings that are still held as the latest run would have.
 
 ## Correcting a clock
 A clock that's badly wrong shows in the late file. Take a reading that was sent as the runner passed, and not in a backlog, and compare its time with when it was received:
@@ -68,12 +76,19 @@ Events are journaled in batches, and every line of the feed and the late file co
 
 These proofs stop short of the bytes on disk. Turning readings into text, framing and reading the journal, and repairing the files or putting them back are only tested.
 
+**Repeats**
+- While a span is in force, no reading is given to the feed if that already has its bib at that checkpoint, at the same time or at most that span earlier. That covers every line that the journal has given the feed, under any span or none.
+- Every other reading whose turn comes is given to the feed, and with no span they all are. A repeat is given to the late file, and doesn't move the feed.
+- A run starts with the span that it's passed, or with none, and only a journaled change of span alters that.
+
+That the option is passed in, that `finish` gets the latest run's span, and that a repeat shows its checkpoint's progress are only tested.
+
 **Clocks**
 - A running merger only moves the feed past a checkpoint to times that are a whole wait ago, whatever the others send or are corrected by. A reading with a believable time is late only if the feed has passed it. So during a run, no other clock can make a reading late if it's in order and is read within the wait.
 - A run only takes the feed past this machine's clock if it has two or more checkpoints, and all of them have passed that time. `finish` never does. It doesn't wait for anyone, though, so a reading that was taken before it and is sent after it may be too late.
 - A time beyond `--max-ahead` or `--max-age` is never held for the feed, starts no wait, and doesn't count as its checkpoint's progress.
 - The limit that the waits put on the feed only moves to a reading whose own wait is up, counting from both its arrival and its time. That each reading's wait is started, and that the feed keeps to that limit, is only tested.
-- When the merger checks what's due, it publishes every reading that all the checkpoints and this machine's clock have passed.
+- When the merger checks what's due, every reading that all the checkpoints and this machine's clock have passed gets its turn.
 
 A checkpoint's times here are its corrected ones. These proofs take the options and the time as they're passed in. That the right ones are passed, and that every round checks what's due, is only tested.
 
@@ -96,6 +111,7 @@ A checkpoint's times here are its corrected ones. These proofs take the options 
 - That a stall in the middle of a round makes no prompt reading late.
 - That a flood can't starve the other pipes or quickly fill the disk, and that a stop empties a full pipe of 1 MB.
 - That the results' times and places are as if the clocks had been set, whenever the corrections were given, and that a journal from before corrections can be corrected.
+- That `--once-within` changes nobody's time or place, with corrections and a gun time too, and that a crossing is still announced once after kills, power cuts and disk faults.
 - That corrections which are given at once, or while the merger is killed, each count once, and that one which gave up on a paused merger has no effect.
 - That each option reaches its rule, in the built program.
 - Torn lines, and reopened, replaced and swapped pipes.
@@ -109,4 +125,4 @@ A checkpoint's times here are its corrected ones. These proofs take the options 
 - Each batch's checksum when the journal is read, and that the feed, late and scraps files match the journal at every start.
 - Indexes and arithmetic that the compiler couldn't prove safe. It isn't proved that the merger never panics, and a panic is recovered from like any crash.
 
-On a 4-core machine, a whole race of 60,000 runners and 20 checkpoints, dumped at once, was journaled in under a second and took 280 MB of memory. A correction took under 0.1 s while that was running, and under 2 s once it had stopped.
+On a 4-core machine, a whole race of 60,000 runners and 20 checkpoints, dumped at once, was journaled in under a second and took 290 MB of memory. A correction took under 0.1 s while that was running, and about 2 s once it had stopped. With each crossing read four times and `--once-within 5s`, it was read in 3 s and took 1.2 GB. With or without the option, the merger remembers every bib that the feed has at each checkpoint, at about 35 bytes each.
