@@ -65,16 +65,16 @@ Use `--slow` for a clock that's behind. It works during a run or after it, and o
 If a clock went wrong partway, as when its reader rebooted, add `--from N` with the number of its first wrong reading. Only the latest correction that covers a reading applies, and `--fast 0s` undoes them. `out/marathon corrections race` lists them in the order given. Both commands exit with 1 if a running merger hasn't answered in ten seconds, and the list then shows whether it took the correction.
 
 ## What's proved
-Events are journaled in batches, and every line of the feed and the late file comes from one, whether in a run, in `finish` or in a recovery.
+The journal is written in batches, and every line of the feed and the late file comes from one, whether in a run, in `finish` or in a recovery. A reading's *turn* is when it stops being held, to be announced or judged a repeat. A checkpoint's *progress* is the latest time that it's taken to have passed.
 
 **Exactly once, and in order**
 - After each batch, every reading that was held or has arrived is in exactly one place: given to the feed, given to the late file, or still held. It's unchanged, and has its own number.
 - No reading is given to the feed after one with a later time.
-- Replaying a batch's events, from the state that the batch started in, gives the same readings to the same files, and leaves the same ones held. Its events decode as they were encoded.
-- A run and `finish` journal each batch from the state that the last one left, so none with a reading is skipped or journaled twice. A clean stop has journaled every reading that it took in, and `finish` leaves none held.
-- They first write a batch's lines only after that batch has been synced to the journal. A recovery makes a durable copy of the journal before it restores any.
+- Replaying a batch from the same starting point gives the same readings to the same files, and leaves the same ones held. A batch decodes as it was encoded.
+- Neither a run nor `finish` skips a batch that has a reading, or journals it twice. A clean stop has journaled every reading that it took in, and `finish` leaves none held.
+- A new line is only written once its batch has been synced to the journal. A recovery makes a durable copy of the journal before it restores any line.
 
-These proofs stop short of the bytes on disk. Turning readings into text, framing and reading the journal, and repairing the files or putting them back are only tested.
+These proofs stop short of the bytes on disk. Turning readings into text, the journal's layout, and repairing the files or putting them back are only tested. So is reading the journal back, which every rule here relies on after a stop or a crash.
 
 **Repeats**
 - While a span is in force, no reading is given to the feed if that already has its bib at that checkpoint, at the same time or at most that span earlier. That covers every line that the journal has given the feed, under any span or none.
@@ -84,26 +84,27 @@ These proofs stop short of the bytes on disk. Turning readings into text, framin
 That the option is passed in, that `finish` gets the latest run's span, and that a repeat shows its checkpoint's progress are only tested.
 
 **Clocks**
-- A running merger only moves the feed past a checkpoint to times that are a whole wait ago, whatever the others send or are corrected by. A reading with a believable time is late only if the feed has passed it. So during a run, no other clock can make a reading late if it's in order and is read within the wait.
-- A run only takes the feed past this machine's clock if it has two or more checkpoints, and all of them have passed that time. `finish` never does. It doesn't wait for anyone, though, so a reading that was taken before it and is sent after it may be too late.
+- A running merger only moves the feed past a checkpoint to times that are a whole wait ago, whatever the others send or are corrected by. A reading within `--max-ahead` and `--max-age` is held for the feed unless the feed has already passed it. So no other clock in the same run can make a reading late, if it's in order and is read within `--wait` of its own time. That doesn't cover an older backlog.
+- A run only takes the feed past this machine's clock if it has two or more checkpoints, and all of them have passed that time. A checkpoint that it left out can then be too late in the next run.
+- `finish` never takes the feed past this machine's clock. It doesn't wait for anyone, though, so a reading that was taken before it and is sent after it may be too late.
 - A time beyond `--max-ahead` or `--max-age` is never held for the feed, starts no wait, and doesn't count as its checkpoint's progress.
-- The limit that the waits put on the feed only moves to a reading whose own wait is up, counting from both its arrival and its time. That each reading's wait is started, and that the feed keeps to that limit, is only tested.
+- A reading's wait only counts as up once the whole of it has gone by since both its arrival and its time. That each reading's wait is started, and that the feed keeps to the waits, is only tested.
 - When the merger checks what's due, every reading that all the checkpoints and this machine's clock have passed gets its turn.
 
 A checkpoint's times here are its corrected ones. These proofs take the options and the time as they're passed in. That the right ones are passed, and that every round checks what's due, is only tested.
 
 **Corrections**
 - A time is moved by exactly the latest correction that covers its reading, and not at all if none does. That the right checkpoint and number are passed in is only tested.
-- A correction gives no line, changes no held reading, and doesn't move the feed or another checkpoint's progress. It wipes its own checkpoint's progress, and no later event forgets it.
-- A merger only confirms a correction, and a command that's on its own only succeeds, after it has been synced to the journal. Passing the request and the answer between them is only tested.
-- A reading gives the results the same time and rank whichever correction it arrived under, if its run judged it by the options that the journal has for it. That the journal has the right options, the rows and places that follow, and the notes are only tested.
+- A correction adds no line to the feed or the late file, changes no held reading, and doesn't move the feed. It resets its own checkpoint's progress, and no other's. It's never dropped from the list of corrections.
+- A correction is only confirmed once it has been synced to the journal, whether or not a merger is running. The messages between `correct` and a running merger are only tested.
+- In the results, a reading has the same corrected time, and is believed or not in the same way, whether the correction was given before or after it arrived. That relies on the journal having its run's `--max-ahead` and `--max-age`, which is only tested.
 
 **Pipes and results**
-- What one checkpoint sends doesn't touch another's allowance, progress or unfinished line, and neither does its hanging up. Only a checkpoint that has spent its own allowance is left off the list to be read. How an allowance is spent and earned back, and that each pipe on the list gets its turn, are only tested.
+- Each checkpoint has an allowance of lines, to limit a flood. What one sends doesn't touch another's allowance, progress or unfinished line, and neither does its hanging up. Only a checkpoint that has spent its own allowance is left off the list to be read. How an allowance is spent and earned back, and that each pipe on the list is read, are only tested.
 - Every reading that's parsed is recorded with its bib, its corrected time and the time that was sent, and a hang-up never makes one. The parsing is only tested.
-- A stop closes each pipe with no commit after its last read of it, and before the last sync. That it takes every pipe, empties it first and takes in all that it read is only tested.
+- A stop doesn't wait for the journal between its last read of a pipe and closing it, and closes it before the last sync. That it does so for every pipe, empties it first and keeps all that it read is only tested.
 - The results have a row for every runner in the feed and late readings that they're given. That they're given all of them, and which times and places they get, and the CSV text, are only tested.
-- With a gun time, no row has a time from before it, or is ranked by one. That the gun is passed in, that later readings still count, and the notes are only tested.
+- With a gun time, no row has a time from before it, or is placed by one. A bad clock's reading counts from when it was received, though, so its warm-up can still give a place. That the gun is passed in, that later readings still count, and the notes are only tested.
 
 ## What's only tested
 - That the files have each reading exactly once after a crash: with simulated kills, power cuts and disk faults, and with real kills among several writers.
@@ -119,7 +120,7 @@ A checkpoint's times here are its corrected ones. These proofs take the options 
 - That readings keep flowing after each kind of warning, while standard error is a paused terminal, or a pipe or socket that nobody reads.
 - That no start destroys a byte of a damaged journal.
 - That restarts which leave out pipes, or mistype one and are then corrected, don't change the results.
-- That a bad clock's finisher is never placed level with or ahead of an earlier finisher, if its error is steady and its reader sends oldest first, even if some of its readings were believed. NOTES.md says where this stops.
+- That a bad clock's finisher is never placed level with or ahead of an earlier finisher, if its error is steady and its reader sends one line for each runner, oldest first, even if some of its readings were believed. If a chip is read several times, or lines are sent again, the places can be wrong until the clock is corrected: see REVIEWS.md. NOTES.md has the other limits.
 
 ## What's checked as it runs
 - Each batch's checksum when the journal is read, and that the feed, late and scraps files match the journal at every start.
