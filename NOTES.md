@@ -1,7 +1,7 @@
 # Notes
 
 ## Open questions
-- **Is the late file the right place for a repeat?** The ticket only says that one isn't announced, and rule 1 leaves nowhere else. So with `--once-within`, most of the late file may be repeats, and `finish` counts them in its `late:`. A file of their own would need rule 1 changed.
+None.
 
 ## Rules that must always hold
 1. Every journaled reading ends up in the feed or the late file exactly once, even after a crash.
