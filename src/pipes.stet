@@ -33,6 +33,9 @@ pub OpenError is Shown {
 }
 
 pub fn Pipes.open(paths: [Path]) -> Pipes {
+  // Opening a pipe lets its waiting writer in, so no name is left to be checked after that.
+  claim before io.stat(_) { Exec.open_stream never called }
+
   var pipes = List<Pipe>()
   for path in paths {
     pipes.push(Pipe { path, reader: Reader.open(path, pipes, pipes.size) })

@@ -1,5 +1,6 @@
 #!/usr/bin/env python3
 """Has a start fail while writers are waiting for it, and then gives the right command."""
+import concurrent.futures
 import datetime
 import os
 import subprocess
@@ -39,10 +40,13 @@ class Race:
         self.writers = [Writer(f"{self.folder}/{mat}") for mat in waiting]
         time.sleep(0.1)
 
-    def run(self, arguments):
+    def run(self, arguments, limit=None):
         """Returns the exit code and messages. If it starts, it's stopped once the writers end."""
         command = [PROGRAM, "run", *arguments]
-        with subprocess.Popen(command, cwd=self.folder, stderr=subprocess.PIPE, text=True) as merger:
+        if limit:
+            command = ["sh", "-c", f'ulimit {limit} && exec "$@"', "sh", *command]
+        merger = subprocess.Popen(command, cwd=self.folder, stderr=subprocess.PIPE, text=True)
+        with merger:
             try:
                 messages = merger.stderr.readline()
                 if "started" in messages:
@@ -68,4 +72,47 @@ class Race:
         assert all(writer.sent == LINES for writer in self.writers)
 
 
+# Each name comes with the command that spoils it, and the exit code and message that it gets.
+BAD_NAMES = [
+    ("typo/finish", "true", 1, '"typo/finish": no such file'),
+    ("backlog", "touch backlog", 1, "isn't a named pipe"),
+    ("backlog/finish", "touch backlog", 1, "isn't a folder"),
+    ("finish", "mkdir finish", 1, "isn't a named pipe"),
+    ("finish", "ln -s nowhere finish", 1, "no such file"),
+    ("finish", "ln -s finish finish", 1, "invalid"),
+    ("finish", "ln -s half finish", 1, "the same pipe"),
+    ("finish", "ln half finish", 1, "the same pipe"),
+    ("half", "true", 2, "two checkpoints"),
+    ("42,2k", "true", 2, "may only have"),
+]
+
+
+def check_bad_name(position, name, spoil, exit_code, message):
+    race = Race(waiting=MATS)
+    subprocess.run(spoil, shell=True, cwd=race.folder, check=True)
+    race.check_refused(["race", *MATS[:position], name, *MATS[position:]], exit_code, message)
+
+
+def check_file_limit(max_files):
+    """Returns the exit code of a start that may only open that many files."""
+    race = Race(waiting=MATS)
+    code, messages = race.run(["race", *MATS, "stray"], limit=f"-n {max_files}")
+    race.check_has_all_that_was_sent()
+    if "started" not in messages:
+        assert code == 1 and messages.count("marathon:") == 1, f"{max_files}: {code}, {messages}"
+        assert "too many files" in messages, f"{max_files}: {messages}"
+        with open(f"{race.folder}/race/results.csv") as results:
+            assert "stray" not in results.readline(), "a failed start changed the course"
+    return code
+
+
 Race(waiting=["start"]).check_refused(["race", *MATS, "typo/finish"], 1, "typo/finish")
+Race(waiting=MATS).check_refused(MATS, 1, "isn't a folder")  # The race's folder was left out.
+
+with concurrent.futures.ThreadPoolExecutor(4) as pool:
+    cases = [(position, *bad) for bad in BAD_NAMES for position in [0, 1, 2, len(MATS)]]
+    list(pool.map(lambda case: check_bad_name(*case), cases))
+
+    # These make a start fail at each step in turn: before, among and after its pipes.
+    codes = list(pool.map(check_file_limit, range(12, 48)))
+    assert codes[0] == 1 and codes[-1] == 0, codes
