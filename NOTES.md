@@ -19,6 +19,7 @@ None.
 13. A mistaken correction can't make another checkpoint's readings late, if they're in order and are read within the wait.
 14. With `--once-within`, the announcer is never given a bib again at one checkpoint within SPAN, and every other reading whose turn comes is announced.
 15. `--once-within` changes nobody's time or place in the results.
+16. A start that's refused for its pipes' names costs no reading.
 
 ## Other rules
 **The feed**
@@ -57,6 +58,7 @@ None.
 - Nothing else may read the pipes. A merger for another folder, such as a rehearsal's that was left running, would take some of the readings.
 - A checkpoint may send 500,000 lines at once, and 2,000 a second after that. Beyond that its writer is made to wait, and nothing is dropped.
 - A pipe that's removed or replaced is picked up within about a second, once the old one has been emptied. A line that was unfinished there is a scrap. A name that leads to another checkpoint's pipe isn't followed, and gets a warning.
+- A start checks every name, and creates the missing pipes, before it opens any. So one that's refused for a bad path, a plain file or a pipe named twice leaves waiting writers waiting.
 - A stop reads what's in each pipe, up to 2 MB, and closes it at once, so that a writer finds no reader. A pipe gives its writer no receipt, so a line that's written in the instant between the two can be lost, and so can whatever a crash finds unjournaled.
 
 **The files**

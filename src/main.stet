@@ -5,6 +5,7 @@
 //
 // Merges the readings from the checkpoints' named pipes into one feed, in the folder RACE.
 import cli
+import exec { Exec }
 import io
 import sockets
 import time
@@ -85,6 +86,9 @@ fn checkpoint_names(paths: [Path]) -> List<Text> {
 }
 
 fn merge(folder: Path, paths: [Path], names: [Text], timing: Timing) {
+  // A start that's refused for a name has opened no pipe, so writers that were waiting still are.
+  claim before Exec.open_stream(_, _) { pipes.find_all returned _ }
+
   // No pipe is left open and unread while a stop waits for the disk, since it would take readings
   // that nobody will journal.
   claim before Pipes.close(_, closed) {
@@ -99,7 +103,7 @@ fn merge(folder: Path, paths: [Path], names: [Text], timing: Timing) {
 
   // The race is locked first, so that a second merger never touches the pipes.
   (race, ledger) = Race.open(folder)
-  var inputs = Pipes.open(paths)
+  var inputs = Pipes.open(pipes.find_all(paths))
   var running = Session.new(race, Merger.new(names, timing, ledger, session.now()))
   running.begin()
   Log.line("marathon: started. Readings journaled so far: {running.merger.ledger.count}")

@@ -55,6 +55,19 @@ test "an ordinary file isn't taken for a pipe" with scenarios {
   })
 }
 
+test "a start that's refused for a pipe's name isn't a run" with scenarios {
+  with_tool(() => {
+    write_file("race/journal", "")
+    write_file("backlog", "2026-10-04T10:10:00Z 1\n")
+    name = each("typo/finish", "backlog")
+    expect is_refused("run race start half {name}", 1, name)
+    expect read_file("race/journal") == ""
+    expect is_refused("correct race start --fast 8s", 2, "start")
+    expect output_of("finish race --gun 2026-10-04T08:00:00Z")
+      == "in the feed: 0, late: 0, scraps: 0\n"
+  })
+}
+
 fn on_race_day(time_of_day: Str) -> Moment {
   time.parse("2026-10-04T{time_of_day}Z") else panic("that isn't a time")
 }

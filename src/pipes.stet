@@ -32,15 +32,39 @@ pub OpenError is Shown {
   }
 }
 
-pub fn Pipes.open(paths: [Path]) -> Pipes {
-  // Opening a pipe lets its waiting writer in, so no name is left to be checked after that.
-  claim before io.stat(_) { Exec.open_stream never called }
+// A pipe whose name has been checked.
+pub type Found { path: Path, stat: io.Stat }
 
-  var pipes = List<Pipe>()
+// Creates the pipes that are missing, and opens none.
+pub fn find_all(paths: [Path]) -> List<Found> {
+  var all = List<Found>()
   for path in paths {
-    pipes.push(Pipe { path, reader: Reader.open(path, pipes, pipes.size) })
+    found = find(path)
+    if all.any(other => other.stat.is_same_file(found.stat)) {
+      fail OpenError.named_twice(path.display())
+    }
+
+    all.push(found)
   }
 
+  all
+}
+
+fn find(path: Path) -> Found {
+  if io.stat(path) is none {
+    file_details.make_pipe(path, 0o666) catch io.Error { reason: :exists, .. } {}
+  }
+
+  stat = io.stat(path) else fail io.error(path, :missing)
+  if stat.kind is not :pipe { fail OpenError.not_a_pipe(path.display()) }
+  Found { path, stat }
+}
+
+pub fn Pipes.open(all: [Found]) -> Pipes {
+  // Opening a pipe lets its waiting writer in, so no name is left to be checked here.
+  claim io.stat never called
+
+  pipes = all.map(found => Pipe { path: found.path, reader: Reader.open(found) })
   Pipes { pipes, next_check: Clock.monotonic() + check_interval }
 }
 
@@ -83,25 +107,23 @@ pub Pipes is Inputs {
   }
 }
 
-// Creates the pipe if it's missing. It's refused if it's another checkpoint's, since each would get
-// some of its lines.
-fn Reader.open(path: Path, pipes: [Pipe], checkpoint: Size) -> Reader {
-  if io.stat(path) is none {
-    file_details.make_pipe(path, 0o666) catch io.Error { reason: :exists, .. } {}
+fn Reader.open(found: Found) -> Reader {
+  match Exec.open_stream(found.path, :reads) {
+    :ok(stream) => Reader { stream, stat: found.stat }
+    :failed(reason) => fail io.error(found.path, reason)
   }
+}
 
-  stat = io.stat(path) else fail io.error(path, :missing)
-  if stat.kind is not :pipe { fail OpenError.not_a_pipe(path.display()) }
-  for index, other in pipes {
-    if index != checkpoint and other.is_reading(stat) and other.has_name() {
-      fail OpenError.named_twice(path.display())
+// It's refused if it's another checkpoint's pipe, since each would get some of its lines.
+fn Pipes.find_again(self, checkpoint: Size) -> Found {
+  found = find(@pipes[checkpoint].path)
+  for index, other in @pipes {
+    if index != checkpoint and other.is_reading(found.stat) and other.has_name() {
+      fail OpenError.named_twice(found.path.display())
     }
   }
 
-  match Exec.open_stream(path, :reads) {
-    :ok(stream) => Reader { stream, stat }
-    :failed(reason) => fail io.error(path, reason)
-  }
+  found
 }
 
 fn Pipe.is_reading(self, stat: io.Stat) -> Bool {
@@ -128,7 +150,7 @@ fn Pipes.follow_name(edit self, checkpoint: Size) -> Input {
 // finds it without a reader. One broken checkpoint mustn't stop the race, so it only warns.
 fn Pipes.reopen(edit self, checkpoint: Size) -> Reader? {
   @pipes[checkpoint].has_lost_name = false  // If this fails, the next check asks for another try.
-  reader = Reader.open(@pipes[checkpoint].path, @pipes, checkpoint) catch e {
+  reader = Reader.open(@find_again(checkpoint)) catch e {
     if not replace(edit @pipes[checkpoint].has_warned, true) {
       Log.line("marathon: {e}. It will be tried again every second")
     }
