@@ -59,6 +59,7 @@ None.
 - A checkpoint may send 500,000 lines at once, and 2,000 a second after that. Beyond that its writer is made to wait, and nothing is dropped.
 - A pipe that's removed or replaced is picked up within about a second, once the old one has been emptied. A line that was unfinished there is a scrap. A name that leads to another checkpoint's pipe isn't followed, and gets a warning.
 - A start checks every name, and creates the missing pipes, before it opens any. So one that's refused for a bad path, a plain file or a pipe named twice leaves waiting writers waiting.
+- A start that then can't open a pipe, as for its permissions or the limit on open files, gives the writers that it let in a quarter of a second. It journals what they sent as a stop does, if the disk allows, and leaves it held. It doesn't count as a run for the course or for `--once-within`, so a checkpoint that only it named has no column until a run names it.
 - A stop reads what's in each pipe, up to 2 MB, and closes it at once, so that a writer finds no reader. A pipe gives its writer no receipt, so a line that's written in the instant between the two can be lost, and so can whatever a crash finds unjournaled.
 
 **The files**

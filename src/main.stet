@@ -103,8 +103,18 @@ fn merge(folder: Path, paths: [Path], names: [Text], timing: Timing) {
 
   // The race is locked first, so that a second merger never touches the pipes.
   (race, ledger) = Race.open(folder)
-  var inputs = Pipes.open(pipes.find_all(paths))
+  found = pipes.find_all(paths)
   var running = Session.new(race, Merger.new(names, timing, ledger, session.now()))
+  var inputs = Pipes.new()
+  {
+    inputs.open(found)
+    _ = io.open("{folder}/journal")  // A commit needs a file descriptor, and none may be left.
+  } catch e {
+    inputs.silence_warnings()
+    running.abandon(edit inputs)
+    fail e
+  }
+
   running.begin()
   Log.line("marathon: started. Readings journaled so far: {running.merger.ledger.count}")
   running.run(edit inputs)

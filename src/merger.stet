@@ -20,9 +20,7 @@ pub type Merger {
 // `ledger` is what earlier runs left. The readings that it holds start their waits again.
 pub fn Merger.new(names: [Text], timing: Timing, take ledger: Ledger, now: Now) -> Merger {
   claim identical(result.batch.before, old ledger)
-
-  // A run goes by its own span for repeats, or by none, whatever the last one had.
-  claim result.ledger.once_within == timing.once_within
+  claim result.pace.timing == timing
 
   var pace = Pace.new(timing, names.size, now)
   for entry in ledger.held.unordered() { pace.start_wait(entry.time(), now) }
@@ -33,13 +31,20 @@ pub fn Merger.new(names: [Text], timing: Timing, take ledger: Ledger, now: Now) 
   })
 
   var merger = Merger { batch: Batch.new(ledger), ledger, pace, checkpoints }
-  merger.record(:course(names))
   merger.record(:tolerance(timing.tolerance()))
-  if timing.once_within != merger.ledger.once_within {
-    merger.record(:once_within(timing.once_within))
-  }
-
   merger
+}
+
+// Makes this the race's latest run. Until then it can receive readings, but mustn't advance.
+pub fn Merger.begin(edit self) {
+  claim identical(@batch.before, old @batch.before)
+
+  // A run goes by its own span for repeats, or by none, whatever the last one had.
+  claim @ledger.once_within == old @pace.timing.once_within
+
+  @record(:course(@checkpoints.map(checkpoint => checkpoint.name)))
+  span = @pace.timing.once_within
+  if span != @ledger.once_within { @record(:once_within(span)) }
 }
 
 // Returns the checkpoints whose pipes should be read now.

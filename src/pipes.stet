@@ -60,12 +60,23 @@ fn find(path: Path) -> Found {
   Found { path, stat }
 }
 
-pub fn Pipes.open(all: [Found]) -> Pipes {
+pub fn Pipes.new() -> Pipes {
+  Pipes { pipes: [], next_check: Clock.monotonic() + check_interval }
+}
+
+// After a failure, the pipes that were opened are still open, and have to be emptied.
+pub fn Pipes.open(edit self, all: [Found]) {
   // Opening a pipe lets its waiting writer in, so no name is left to be checked here.
   claim io.stat never called
 
-  pipes = all.map(found => Pipe { path: found.path, reader: Reader.open(found) })
-  Pipes { pipes, next_check: Clock.monotonic() + check_interval }
+  for found in all {
+    @pipes.push(Pipe { path: found.path, reader: Reader.open(found) })
+  }
+}
+
+// For a start that has failed, and won't try any pipe again.
+pub fn Pipes.silence_warnings(edit self) {
+  for edit pipe in @pipes { pipe.has_warned = true }
 }
 
 pub Pipes is Inputs {

@@ -256,8 +256,8 @@ pub fn Results.csv(self, clocks: Clocks, gun: Moment?) -> Text {
   for index, row in rows {
     if index > 0 and row.rank != rows[index - 1].rank { place = index + 1 }
     shown_place = if row.rank is none { "" } else { "{place}" }
-    times = row.times.map(time => time.map(moment => "{moment}") else "")
-    csv.add("{shown_place},{row.bib},{row.elapsed()},{times.join(",")},{row.notes.join("; ")}\n")
+    times = row.times.map(time => time.map(moment => "{moment},") else ",")
+    csv.add("{shown_place},{row.bib},{row.elapsed()},{times.join("")}{row.notes.join("; ")}\n")
   }
 
   csv

@@ -1,8 +1,7 @@
 import ./events { Event }
-import ./helpers { at, correction, now_at, reading_event }
+import ./helpers { at, begin_run, correction, now_at, reading_event }
 import ./ledger { Arrival, Ledger }
 import ./lines { Reading }
-import ./merger { Merger }
 import ./pace { Span, Timing }
 
 // Returns the rows of the results, without the header, and with just the hours and minutes of each
@@ -150,7 +149,7 @@ test "whatever its steady error, a clock's finishers are placed in the order tha
   error: ErrorChoice,
 ) {
   timing = Timing { wait: 10s, max_lag: 1m, max_ahead: 1m, max_age: 24h }
-  var merger = Merger.new(["start", "half", "finish"], timing, Ledger.new(), now_at(0))
+  var merger = begin_run(["start", "half", "finish"], timing, Ledger.new(), now_at(0))
   var second = 0, backlog = ""
   for i, (gap, is_sent_at_once) in finishers {
     second += 1 + gap * 10
@@ -213,6 +212,10 @@ fn csv_after_runs(runs: List<List<Text>>, seen_at: List<Text>) -> Text {
   var results = Results.new()
   results.add(output)
   results.csv(ledger.clocks, gun: none)
+}
+
+test "a reading that a failed start kept has a row, and no column until a run names its checkpoint" {
+  expect csv_after_runs([], seen_at: ["start"]) == "place,bib,elapsed,notes\n,1,,\n"
 }
 
 test "a pipe's name that was mistyped at a restart doesn't become the finish" {
@@ -391,7 +394,7 @@ fn rows_of_race(
 ) -> List<Text> {
   names: List<Text> = ["start", "half", "finish"]
   usual = Timing { wait: 10s, max_lag: 1m, max_ahead: 1m, max_age: 24h, once_within }
-  var merger = Merger.new(names, usual, Ledger.new(), now_at(0))
+  var merger = begin_run(names, usual, Ledger.new(), now_at(0))
   var history = List<Event>(), second = 0
   for id, happening in happenings {
     next = merger.ledger.count + 1
@@ -406,7 +409,7 @@ fn rows_of_race(
       :restart(is_strict) => {
         history.extend(merger.batch.events)
         timing = if is_strict { Timing { ..usual, max_ahead: 0s, max_age: 2m } } else { usual }
-        merger = Merger.new(names, timing, merger.ledger, now_at(second))
+        merger = begin_run(names, timing, merger.ledger, now_at(second))
       }
     }
 

@@ -35,6 +35,9 @@ const mend_interval = 250ms
 // runs dry, so there has to be a limit.
 const max_closing_reads = 32
 
+// How long a failed start gives the writers that it has just let in, before it closes their pipes.
+const time_to_send = 250ms
+
 pub fn now() -> Now { Now { wall: Clock.now(), steady: Clock.monotonic() } }
 
 pub type Session { race: Race, pub readonly merger: Merger, warnings: Warnings, inbox: Inbox }
@@ -46,12 +49,25 @@ pub fn Session.new(take race: Race, take merger: Merger) -> Session {
   Session { inbox: Inbox.new(race.folder), race, merger, warnings: Warnings.new() }
 }
 
-// Journals the run's course and options, which `finish` goes by even if the run is then killed.
+// Journals the run's course and span, which `finish` goes by even if the run is then killed.
 pub fn Session.begin(edit self) {
   proved require @is_in_step()
   claim if succeeds { @is_in_step() and @merger.batch.events.is_empty() }
 
+  @merger.begin()
   tasks.uncanceled(forever, () => @commit())
+}
+
+// Journals what was sent to a run that can't begin. The next run or `finish` publishes it.
+pub fn Session.abandon(edit self, edit inputs: any Inputs) {
+  proved require @is_in_step()
+
+  tasks.uncanceled(forever, () => {
+    _ = tasks.sleep(time_to_send)
+    @empty_and_close_all(edit inputs)
+  }) catch e {
+    Log.line("marathon: what was sent to the pipes may have been lost: {e}")
+  }
 }
 
 // Runs until the task is canceled. Readings that are still held then stay in the journal, since
@@ -97,6 +113,20 @@ fn Session.stop(edit self, edit inputs: any Inputs) {
   }
 
   started = now()
+  @empty_and_close_all(edit inputs)
+  @merger.advance(started)
+  @commit()
+  @race.sync_files()
+}
+
+fn Session.empty_and_close_all(edit self, edit inputs: any Inputs) {
+  proved require @is_in_step()
+  claim if succeeds {
+    @is_in_step() and every checkpoint in 0..(old inputs).count() {
+      Session.empty_and_close(checkpoint: checkpoint) called
+    }
+  }
+
   for checkpoint in 0..inputs.count() {
     // These are for the claims that every pipe is closed before the last sync.
     invariant @is_in_step()
@@ -105,10 +135,6 @@ fn Session.stop(edit self, edit inputs: any Inputs) {
     @empty_and_close(edit inputs, checkpoint)
     @commit()
   }
-
-  @merger.advance(started)
-  @commit()
-  @race.sync_files()
 }
 
 fn Session.play_round(edit self, edit inputs: any Inputs, checkpoints: [Size]) {

@@ -6,6 +6,7 @@ import server/scenarios { read_file, run_command, start_command, wait }
 import ./batch { Batch }
 import ./corrections
 import ./events { OutputFile }
+import ./finish
 import ./helpers { correction, timing }
 import ./journal
 import ./ledger { Ledger }
@@ -69,6 +70,24 @@ fn merge(
     var session = Session.new(race, merger)
     session.begin()
     tasks.limit_waits(lasts, () => session.run(edit pipes))
+    0
+  } catch _ {
+    1
+  }
+}
+
+// Its span would make a repeat of the second reading, and its wait would publish them both.
+fn fail_to_start() -> u8 {
+  {
+    (race, ledger) = Race.open("race")
+    options = Timing { ..timing, wait: 0s, max_age: 2h, once_within: 5s }
+    var session = Session.new(race, Merger.new(["start", "stray"], options, ledger, now()))
+    inputs = [reading(1, 90m), reading(1, 90m), reading(2, 3h), text("2027")]
+    var pipes = ScriptedPipes {
+      pipes: [ScriptedPipe { inputs, is_empty_until: Clock.now() + 50ms }],
+    }
+
+    session.abandon(edit pipes)
     0
   } catch _ {
     1
@@ -140,6 +159,11 @@ fn scripted_main() -> u8 {
     )
     "long_stall" =>
       merge(ScriptedPipe { inputs: [], stalled_read: 0, stall: 15s }, silent, lasts: 20s)
+    "failed_start" => fail_to_start()
+    "finish" => {
+      _ = finish.finish("race", gun: none) catch _ { return 1 }
+      0
+    }
     "correct" => ask(:correct(correction("finish", 1h, id: id_argument())))
     "correct_half" => ask(:correct(correction("half", 1h)))
     "list" => ask(:list(id_argument()))
@@ -177,6 +201,17 @@ test "a stop empties the pipes, and the next run publishes what was held" with s
     expect column("feed", 2) == [] and column("scraps", 2) == ["cut_off"]
     expect run_command("idle").exit_code == 0
     expect column("feed", 2) == ["1", "2", "3"]
+  })
+}
+
+test "a failed start keeps what was sent, and changes neither the course nor the span"
+    with scenarios {
+  with_machine(() => {
+    expect run_command("idle").exit_code == 0 and run_command("failed_start").exit_code == 0
+    expect column("feed", 2) == [] and column("scraps", 2) == ["cut_off"]
+    expect run_command("finish").exit_code == 0
+    expect column("feed", 2) == ["1", "1"] and column("late", 4) == ["clock_behind"]
+    expect column("results.csv", 0)[0] == "place,bib,elapsed,start,finish,notes"
   })
 }
 

@@ -30,7 +30,8 @@ fn expect_round(edit inputs: Pipes, expected: Input) {
 }
 
 fn main() {
-  var inputs = Pipes.open(pipes.find_all(["mat"]))
+  var inputs = Pipes.new()
+  inputs.open(pipes.find_all(["mat"]))
   old_writer = connect()
 
   // A stop reads without waiting, and takes :nothing to mean that the pipe is empty.
