@@ -4,8 +4,10 @@ import time
 import server/scenarios { CommandResult, main_host, read_file, run_command, write_file }
 import ./batch { Batch }
 import ./events { Event }
+import ./helpers { begin_run }
 import ./ledger { Arrival }
 import ./lines { Bib, Reading }
+import ./pace { Now }
 
 fn with_tool(scene: fn()) {
   scenarios.run(main, autostart: false, files: [("notes", "")], scene)
@@ -276,5 +278,62 @@ test "a journal from before corrections gives the same lines, and can be correct
     expect read_file("race/feed") == "2027-01-06T11:59:36.000Z start 1 #2\n"
     expect read_file("race/late")
       == "2027-01-06T11:00:06.000Z finish 1 #1 clock_behind received=2027-01-06T12:00:06.121040Z\n"
+  })
+}
+
+data Sent { checkpoint: Text, bib: Bib, time: Moment, delay: Duration }
+
+fn sent(checkpoint: Str, bib: Bib, time_of_day: Str, delay: Duration = 0s) -> Sent {
+  Sent { checkpoint, bib, time: on_race_day(time_of_day), delay }
+}
+
+// Journals a run that has the default options, and receives each line `delay` after its time.
+fn journal_run(lines: [Sent], names: List<Text> = ["start", "half", "finish"]) {
+  main_host().run_function(() => {
+    {
+      var (race, ledger) = Race.open("race")
+      Run { wait, max_lag, max_ahead, max_age, .. } = Run {}
+      timing = Timing { wait, max_lag, max_ahead, max_age }
+      var running = begin_run(names, timing, ledger, session.now())
+      for line in lines {
+        pipe = names.find(line.checkpoint) else panic("the run has no such pipe")
+        now = Now { wall: line.time + line.delay, steady: Clock.monotonic() }
+        running.receive(pipe, "{line.time} {line.bib}\n", now)
+      }
+
+      race.commit(running.take_batch())
+    } catch e {
+      panic("{e}")
+    }
+  })
+}
+
+// Returns the rows of the results, with just the time of day for each time on race day.
+fn result_rows(options: Str = "") -> List<Text> {
+  _ = output_of("finish race {options}")
+  csv = read_file("race/results.csv") else panic("finish saves the results")
+  rows = csv.replace("2026-10-04T", "").replace(".000Z", "").lines().map(row => copy row)
+  expect rows[0] == "place,bib,elapsed,start,half,finish,notes"
+  copy rows[1..]
+}
+
+test "a finisher whom the start missed keeps their place after walking across it" with scenarios {
+  with_tool(() => {
+    journal_run([
+      sent("finish", 3, "07:50:00"),
+      sent("start", 2, "08:00:00"),
+      sent("start", 3, "08:00:00"),
+      sent("half", 1, "09:05:00"),
+      sent("half", 2, "09:10:00"),
+      sent("finish", 1, "10:10:00"),
+      sent("start", 1, "10:20:00"),
+      sent("finish", 2, "10:25:00"),
+    ])
+
+    expect result_rows() == [
+      "1,1,,,09:05:00,10:10:00,start out_of_order 10:20:00",
+      "2,2,2:25:00.000,08:00:00,09:10:00,10:25:00,",
+      ",3,,08:00:00,,,finish out_of_order 07:50:00",
+    ]
   })
 }
