@@ -6,8 +6,12 @@ import ./pace { Span, Timing }
 
 // Returns the rows of the results, without the header, and with just the hours and minutes of each
 // time of day.
-fn rows_after(history: [Event], gun: Moment? = none) -> List<Text> {
-  var ledger = Ledger.new(), output = Output { courses: [["start", "half", "finish"]] }
+fn rows_after(
+  history: [Event],
+  gun: Moment? = none,
+  course: List<Text> = ["start", "half", "finish"],
+) -> List<Text> {
+  var ledger = Ledger.new(), output = Output { courses: [course] }
   for event in history + [:publish(at(100_000))] { event.apply(edit ledger, edit output) }
   var results = Results.new()
   results.add(output)
@@ -16,7 +20,7 @@ fn rows_after(history: [Event], gun: Moment? = none) -> List<Text> {
     .replace(":00.000Z", "")
     .lines()
     .map(line => copy line)
-  expect lines[0] == "place,bib,elapsed,start,half,finish,notes"
+  expect lines[0] == "place,bib,elapsed,{course.join(",")},notes"
   copy lines[1..]
 }
 
@@ -481,5 +485,55 @@ test "leaving repeats out of the feed changes nobody's times or place" (
     for word in ["clock_", "before_gun", "out_of_order", "corrected"] {
       expect notes_with(word, row) == notes_with(word, plain_rows[i])
     }
+  }
+}
+
+// One runner's reading, which counts at `minute`.
+data Crossing { position: Small, minute: Small, has_bad_clock: Bool }
+
+// Tries every way of giving five checkpoints these times in order, the most preferred first.
+fn best_way(believed: [Crossing]) -> List<Small?> {
+  var ways: List<List<Small?>> = [[]]
+  for position in 0..5 {
+    var cells = List<Small?>()
+    for minute in 0..5 {
+      if believed.any(one => one.position == position and one.minute == minute) {
+        cells.push(minute)
+      }
+    }
+
+    cells.push(none)
+    ways = ways.flat_map(way => cells.map(cell => way + [cell]))
+    ways.retain(way => way.filter_map(cell => cell).is_sorted())
+  }
+
+  ways.sorted_by(way => way.count(cell => cell is none))[0]
+}
+
+test "a runner keeps as many believed times as can be in order, and bad clocks fill the gaps" (
+  crossings: List<Crossing>,
+  gun: Small?,
+) {
+  if crossings.is_empty() { return }
+  course: List<Text> = ["start", "10k", "half", "30k", "finish"]
+  history = crossings.map(one => {
+    name = course[one.position]
+    if one.has_bad_clock {
+      seen_by_fast_clock(name, 1, one.minute, received: one.minute)
+    } else {
+      seen(name, 1, one.minute)
+    }
+  })
+
+  row = rows_after(history, gun.map(minute => at(minute * 60)), course)[0]
+  var earliest = gun else 0
+  raced = crossings.filter(one => one.minute >= earliest)
+  for position, kept in best_way(raced.filter(one => not one.has_bad_clock)) {
+    earliest = kept else earliest
+    here = raced.filter(one => one.position == position)
+    fillers = here.filter(one => one.has_bad_clock and one.minute >= earliest)
+    cell = kept else fillers.map(one => one.minute).min()
+    expect row.split(',').get(3 + position) == (cell.map(minute => "09:0{minute}") else "")
+    expect row.contains("{course[position]} out_of_order") == (cell is none and here.size > 0)
   }
 }
