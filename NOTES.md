@@ -20,6 +20,7 @@ None.
 14. With `--once-within`, the announcer is never given a bib again at one checkpoint within SPAN, and every other reading whose turn comes is announced.
 15. `--once-within` changes nobody's time or place in the results.
 16. A start that's refused for its pipes' names costs no reading.
+17. Each runner keeps believed times at as many checkpoints as can be in order.
 
 ## Other rules
 **The feed**
@@ -79,11 +80,11 @@ None.
 
 **The results**
 - The last checkpoint is the finish. Places go by the order of finishing, and a tie shares a place. A missed checkpoint leaves an empty cell, and doesn't cost the place.
-- A runner's time at a checkpoint is the earliest that isn't before their time at an earlier checkpoint, whether it was in the feed or too late for it. If there are only earlier ones, the cell is empty and the notes say `out_of_order`. That goes for the finish too, so a fast mat just before it can cost runners their places.
+- A runner keeps believed times at as many checkpoints as can be in order, whether they were in the feed or too late for it. Among equal choices, going along the course, a time is preferred to an empty cell, and then the earliest time. A checkpoint that's left out is noted `CHECKPOINT out_of_order TIME`, with its latest time.
 - With `--gun`, a reading from before the gun gives no time or place, and puts no other out of order. One at exactly the gun counts. A bad clock's reading is judged by the time that it counts at, and not by its stamp.
 - If all of a runner's readings at a checkpoint are before the gun, it's a missed checkpoint, and the notes say `CHECKPOINT before_gun TIME`, with the latest of them.
 - A gun time that can't be read, or is later than this machine's clock, is a bad command line, and nothing is changed.
-- A bad clock's reading counts only if there's no other that's in order, and then at the time that it was received, or at the latest believed time that its checkpoint had sent by then, if that's later. That can cost the runner places, and give them to runners who were timed by a good clock.
+- A bad clock's reading only fills a cell that the believed ones left empty, and not with a time before the runner's believed one at an earlier checkpoint. It counts at the time that it was received, or at the latest believed time that its checkpoint had sent by then, if that's later. That can cost the runner places, and give them to runners who were timed by a good clock.
 - A bad clock's readings that were received together are placed in the order of that clock's times. If a runner has several among them, the last counts. That's fair among them if the reader sends oldest first and its clock isn't set back within one backlog. But their times are too late, and a warm-up across the finish that's received after the start counts as a finish, so check each row that has such a note against the late file.
 - The part of a fast clock's backlog that's older than its error looks believable, and counts at its wrong times, with no note, until the clock is corrected.
 - Only a reading that's used is noted as `corrected`. The time in a `before_gun` or `out_of_order` note is the corrected one.

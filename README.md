@@ -42,6 +42,11 @@ There are two limits to know of:
 - **A writer must begin with a whole line, or a torn bib may be published.** A pipe doesn't show where writers change. So if one vanishes inside a bib, and the next begins with a bare newline, that part of a bib can be taken for a runner's.
 - **A checkpoint that's first named in a run of its own becomes the finish,** until a run names every pipe in order. A short run is enough to mend that.
 
+## How the results are decided
+If a runner's believed readings can't give every checkpoint a time in order, the runner keeps times at as many checkpoints as possible, and the others are noted `out_of_order`. So a finisher who was read at half keeps their place if the start missed them and they walk across it afterward.
+
+**One reading against one can still cost a place,** since the earlier checkpoint then keeps its time. A runner who was only read at the finish and later at the start has no place, and a fast mat just before the finish can do the same. Check each row that's noted `finish out_of_order`.
+
 ## Announcing each crossing once
 A mat reads a chip several times as the runner crosses it, and a reader that reconnects sends its lines again. `--once-within 5s` suits a mat: a reading isn't announced if the feed already has that bib at that checkpoint, at the same time or up to five seconds earlier. The span counts from the announced line, so a runner who stays on the mat is announced again once it has gone by. Keep it shorter than a lap, if the course crosses a mat twice. With `0s`, only the very same time is a repeat, and without the option nothing is.
 
@@ -103,7 +108,8 @@ A checkpoint's times here are its corrected ones. These proofs take the options 
 - Each checkpoint has an allowance of lines, to limit a flood. What one sends doesn't touch another's allowance, progress or unfinished line, and neither does its hanging up. Only a checkpoint that has spent its own allowance is left off the list to be read. How an allowance is spent and earned back, and that each pipe on the list is read, are only tested.
 - Every reading that's parsed is recorded with its bib, its corrected time and the time that was sent, and a hang-up never makes one. The parsing is only tested.
 - A stop doesn't wait for the journal between its last read of a pipe and closing it, and closes it before the last sync. That it does so for every pipe, empties it first and keeps all that it read is only tested.
-- The results have a row for every runner in the feed and late readings that they're given. That they're given all of them, and which times and places they get, and the CSV text, are only tested.
+- The results have a row for every runner in the feed and late readings that they're given. That they're given all of them, and which places they get, and the CSV text, are only tested.
+- Each row has a choice of the runner's believed times that's in the order of the course, with none before the gun, and no other such choice covers more checkpoints. Finding the runner's believed times, which of two equal choices is made, and how bad clocks fill the other cells are only tested.
 - With a gun time, no row has a time from before it, or is placed by one. A bad clock's reading counts from when it was received, though, so its warm-up can still give a place. That the gun is passed in, that later readings still count, and the notes are only tested.
 
 ## What's only tested

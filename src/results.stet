@@ -3,6 +3,7 @@ import ./clocks { Clocks, Tolerance, span_text }
 import ./events { Output }
 import ./ledger { Entry, LateReason }
 import ./lines { Bib }
+import ./order
 
 // A reading as the feed or the late file has it.
 data Line {
@@ -53,6 +54,8 @@ pub proof fn earlier_corrections_leave_no_trace(line: Line, other: Line, clocks:
 }
 
 fn Sighting.is_estimate(self) -> Bool { @late is some(:clock_ahead | :clock_behind) }
+
+fn Sighting.is_believed_at(self, time: Moment) -> Bool { @time == time and not @is_estimate() }
 
 fn Sighting.note(self) -> Str? {
   if @is_corrected and not @is_estimate() { "corrected" } else { @late?.name }
@@ -185,38 +188,70 @@ spec fn Row.is_timed_from(self, start: Moment) -> Bool {
   }) and if @rank is some(rank) { rank.time >= start }
 }
 
-fn Row.of(
-  bib: Bib,
-  lines: [Line],
+// Returns one runner's sightings at each checkpoint of the course.
+fn sightings_along(
   course: [Text],
+  lines: [Line],
   floors: [Floor],
   clocks: Clocks,
-  gun: Moment?,
-) -> Row {
+) -> List<List<Sighting>> {
+  var sightings = List.filled(course.size, List<Sighting>())
+  for line in lines {
+    position = course.find(line.checkpoint) else continue  // Only a failed start has named it.
+    var sighting = line.sighting(clocks)
+    if sighting.is_estimate() { sighting.time = floors[position].raise(sighting.time) }
+    sightings[position].push(sighting)
+  }
+
+  sightings
+}
+
+fn believed_times(here: [Sighting]) -> List<Moment> {
+  claim every time in result {
+    any sighting in here { sighting.is_believed_at(time) }
+  }
+
+  here.filter_map(sighting => if sighting.is_estimate() { none } else { sighting.time })
+}
+
+// `kept` is the believed time that the runner keeps here. A bad clock's reading only counts if
+// there's none, and not if it's before `earliest`.
+fn sighting_for_cell(here: [Sighting], kept: Moment?, earliest: Moment?) -> Sighting? {
+  claim if kept is some(time) {
+    if any sighting in here { sighting.is_believed_at(time) } { result?.time == time }
+  } else {
+    if result is some(chosen) { order.is_from(chosen.time, earliest) }
+  }
+
+  usable = here.filter(sighting => match kept {
+    some(time) => sighting.is_believed_at(time)
+    none => sighting.is_estimate() and order.is_from(sighting.time, earliest)
+  })
+
+  // A bad clock's warm-up can't be told from the real thing, so the last in a backlog counts.
+  usable.min_by(sighting => (sighting.time, -sighting.stamp.micros(), sighting.note() is not none))
+}
+
+fn Row.of(bib: Bib, course: [Text], sightings: [List<Sighting>], gun: Moment?) -> Row {
+  require sightings.size == course.size
   claim result.bib == bib and result.times.size == course.size
   claim if gun is some(fired) { result.is_timed_from(fired) }
 
-  // A time can't be before the gun, or before the runner's time at an earlier checkpoint.
+  // The row has the believed times at as many checkpoints as can be in order.
+  claim every position, cell in order.keep_most(sightings.map(here => believed_times(here)), gun) {
+    cell is none or result.times[position] == cell
+  }
+
+  kept = order.keep_most(sightings.map(here => believed_times(here)), gun)
   var row = Row { bib }, earliest = gun
   for position, name in course {
+    invariant every done in 0..position { kept[done] is none or row.times[done] == kept[done] }
     invariant if gun is some(fired) {
       row.is_timed_from(fired) and earliest is some(time) and time >= fired
     }
 
-    var here =
-      lines.filter_map(line => if line.checkpoint == name { line.sighting(clocks) } else { none })
-    for edit sighting in here {
-      if sighting.is_estimate() { sighting.time = floors[position].raise(sighting.time) }
-    }
-
-    // A runner who warms up across the finish line hasn't finished.
-    in_order = here.filter(sighting => sighting.time >= (earliest else sighting.time))
-
-    // A bad clock's warm-up can't be told from the real thing, so the last in a backlog counts.
-    best = in_order.min_by(sighting => {
-      (sighting.is_estimate(), sighting.time, -sighting.stamp.micros(), sighting.note() is not none)
-    })
-
+    here = sightings[position]
+    best = sighting_for_cell(here, kept[position], earliest)
     row.times.push(best?.time)
     row.rank = best?.rank()
     if best is some(chosen) {
@@ -243,7 +278,10 @@ fn Results.rows(self, course: [Text], clocks: Clocks, gun: Moment?) -> List<Row>
   }
 
   floors = @floors(course, clocks)
-  var rows = @runners.map((bib, lines) => Row.of(bib, lines, course, floors, clocks, gun))
+  var rows = @runners.map((bib, lines) => {
+    Row.of(bib, course, sightings_along(course, lines, floors, clocks), gun)
+  })
+
   rows.sort_by(row => (row.rank is none, row.rank else Rank {}, row.bib))
   rows
 }
