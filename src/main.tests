@@ -337,3 +337,27 @@ test "a finisher whom the start missed keeps their place after walking across it
     ]
   })
 }
+
+test "a fast clock's lines that are sent again don't change the winner" with scenarios {
+  with_tool(() => {
+    journal_run([
+      sent("finish", 1, "10:11:10", delay: -70s),
+      sent("finish", 2, "10:11:18", delay: -70s),
+      sent("finish", 1, "10:11:10", delay: -58s),
+      sent("finish", 2, "10:11:18", delay: -66s),
+    ])
+
+    expect result_rows()
+      == ["1,1,,,,10:10:00,finish clock_ahead", "2,2,,,,10:10:08,finish clock_ahead"]
+  })
+}
+
+test "a correction doesn't reach a good line that's sent again" with scenarios {
+  with_tool(() => {
+    journal_run([sent("start", 1, "08:00:00"), sent("finish", 1, "10:10:00")])
+    _ = output_of("correct race finish --fast 8s --from 3")
+    journal_run([sent("finish", 1, "10:10:00", delay: 1m)])
+    expect result_rows() == ["1,1,2:10:00.000,08:00:00,,10:10:00,"]
+    expect ["feed", "late"].sum(file => (read_file("race/{file}") else "").count(" #3 ")) == 1
+  })
+}
