@@ -537,3 +537,79 @@ test "a runner keeps as many believed times as can be in order, and bad clocks f
     expect row.contains("{course[position]} out_of_order") == (cell is none and here.size > 0)
   }
 }
+
+type Step =
+  | send(Mat, bib: Small, error: ErrorChoice)
+  | send_again(lines_back: Small)
+  | pause(Small)
+  | correct(Mat, error: ErrorChoice, reaches_back: Small)
+
+// A copy's pipe is given by `copy_pipe`. The fourth pipe is off the course, so a line that's sent
+// there only uses up a number.
+fn history_with_copies(steps: [Step], copy_pipe: fn(Mat) -> Size) -> List<Event> {
+  timing = Timing { wait: 10s, max_lag: 1m, max_ahead: 1m, max_age: 2m }
+  var merger = begin_run(["start", "half", "finish", "nowhere"], timing, Ledger.new(), now_at(0))
+  var lines = List<(Mat, Text)>(), second = 0
+  for id, step in steps {
+    match step {
+      :send(mat, bib, error) => {
+        line = "{at(second) + clock_errors[error]} {bib}\n"
+        merger.receive(Int(mat), line, now_at(second))
+        lines.push((mat, line))
+      }
+      :send_again(lines_back) => for (mat, line) in lines.last_items(lines_back) {
+        merger.receive(copy_pipe(mat), line, now_at(second))
+      }
+      :pause(length) => second += 20 * length
+      :correct(mat, error, reaches_back) => {
+        from = max(merger.ledger.count + 1 - reaches_back, 1)
+        merger.correct(correction(mat.name, clock_errors[error], from, id))
+      }
+    }
+
+    merger.advance(now_at(second))
+  }
+
+  merger.batch.events.filter(event => event is not :course(_))
+}
+
+test "sending lines again under the same options changes nobody's times or place" (
+  steps: List<Step>,
+  gun: Small?,
+) {
+  fired = gun.map(minute => at(minute * 60))
+  rows = rows_after(history_with_copies(steps, mat => Int(mat)), fired)
+  plain_rows = rows_after(history_with_copies(steps, _ => 3), fired)
+  expect rows.map(row => copy row.cut_last(',').0)
+    == plain_rows.map(row => copy row.cut_last(',').0)
+}
+
+// A run whose limits are that many minutes, and which gets the line `pause` after the last did.
+data Delivery { pause: Small, max_ahead: Small, max_age: Small }
+
+test "a line that's sent again is only mended by a larger limit of the kind that it broke" (
+  minute: Small,
+  first: Delivery,
+  later: List<Delivery>,
+) {
+  reading = Reading { time: at(minute * 60), bib: 1 }
+  var history = List<Event>(), now = 0, limits = List<Int>(), is_believed = false
+  for run in [first] + later {
+    now += run.pause
+    tolerance = Tolerance { max_ahead: 1m * run.max_ahead, max_age: 1m * run.max_age }
+    arrival = Arrival { checkpoint: "finish", reading, received: at(now * 60) }
+    history.push(:tolerance(tolerance))
+    history.push(:reading(arrival, tolerance.clock_fault(reading.time, arrival.received)))
+
+    limit = if minute > first.pause { run.max_ahead } else { run.max_age }
+    if limits.all(earlier => earlier < limit) and -run.max_age <= minute - now <= run.max_ahead {
+      is_believed = true
+    }
+
+    limits.push(limit)
+  }
+
+  fault = if minute > first.pause { "clock_ahead" } else { "clock_behind" }
+  cells = if is_believed { "09:0{minute}," } else { "09:0{first.pause},finish {fault}" }
+  expect rows_after(history) == ["1,1,,,,{cells}"]
+}
