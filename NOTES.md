@@ -21,6 +21,7 @@ None.
 15. `--once-within` changes nobody's time or place in the results.
 16. A start that's refused for its pipes' names costs no reading.
 17. Each runner keeps believed times at as many checkpoints as can be in order.
+18. Sending a line again under the same options changes nobody's time or place.
 
 ## Other rules
 **The feed**
@@ -31,7 +32,7 @@ None.
 - A checkpoint is quiet if it has sent nothing that the feed could use for a whole wait.
 - This machine's clock is the right one. If it's wrong, readings go to the late file as clock faults, and none is lost. A reading is judged by the options of the run that received it: once for the feed, and again for the results if a correction has changed its time.
 - A clock that's slow by less than `--max-age` looks like a backlog. It can delay the feed by `--max-lag`, and its readings then count as `too_late`, at the times that it gave. So a finish in the wrong time zone may leave nobody with a place, until it's corrected.
-- A line that's sent twice is two readings.
+- A line that's sent twice is two readings in the feed and the late file.
 - `finish` doesn't wait for any checkpoint, and never takes the feed past this machine's clock. A held reading whose time hasn't come goes to the late file as `still_ahead`, and counts in the results at the time that it gave.
 
 **Repeats**
@@ -81,6 +82,8 @@ None.
 **The results**
 - The last checkpoint is the finish. Places go by the order of finishing, and a tie shares a place. A missed checkpoint leaves an empty cell, and doesn't cost the place.
 - A runner keeps believed times at as many checkpoints as can be in order, whether they were in the feed or too late for it. Among equal choices, going along the course, a time is preferred to an empty cell, and then the earliest time. A checkpoint that's left out is noted `CHECKPOINT out_of_order TIME`, with its latest time.
+- A copy mends a line only if the copy is believed, and the limit that the first broke was larger in its run than for every earlier copy. It then counts in place of the first. Each is judged with the correction that covers its own number.
+- A journal from before corrections doesn't have its runs' options, so they're taken for the defaults. A line that was mended there by `--max-age` stays mended, but one that was mended by `--max-ahead` has to be sent again.
 - With `--gun`, a reading from before the gun gives no time or place, and puts no other out of order. One at exactly the gun counts. A bad clock's reading is judged by the time that it counts at, and not by its stamp.
 - If all of a runner's readings at a checkpoint are before the gun, it's a missed checkpoint, and the notes say `CHECKPOINT before_gun TIME`, with the latest of them.
 - A gun time that can't be read, or is later than this machine's clock, is a bad command line, and nothing is changed.

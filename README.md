@@ -47,10 +47,12 @@ If a runner's believed readings can't give every checkpoint a time in order, the
 
 **One reading against one can still cost a place,** since the earlier checkpoint then keeps its time. A runner who was only read at the finish and later at the start has no place, and a fast mat just before the finish can do the same. Check each row that's noted `finish out_of_order`.
 
+Only the first copy of a line counts, whatever is corrected. A copy has the same checkpoint, bib and time as sent. There's one exception: a line that wasn't believed can be mended by sending it again, under a larger `--max-age` if it was `clock_behind`, or a larger `--max-ahead` if it was `clock_ahead`.
+
 ## Announcing each crossing once
 A mat reads a chip several times as the runner crosses it, and a reader that reconnects sends its lines again. `--once-within 5s` suits a mat: a reading isn't announced if the feed already has that bib at that checkpoint, at the same time or up to five seconds earlier. The span counts from the announced line, so a runner who stays on the mat is announced again once it has gone by. Keep it shorter than a lap, if the course crosses a mat twice. With `0s`, only the very same time is a repeat, and without the option nothing is.
 
-A repeat goes to the late file, with no warning, and `finish` includes it in its count of late lines. It still counts in the results. To see just the readings that had trouble, run `grep -v ' repeat ' race/late`. A line that's sent again after the feed has moved past its time is `too_late`, as it is without the option.
+A repeat goes to the late file, with no warning, and `finish` includes it in its count of late lines. It still counts in the results, unless it's a copy of an earlier line. To see just the readings that had trouble, run `grep -v ' repeat ' race/late`. A line that's sent again after the feed has moved past its time is `too_late`, as it is without the option.
 
 Give the option to every run. Lines from earlier runs count, whether or not they had it, and `finish` treats the readings that are still held as the latest run would have.
 
@@ -117,8 +119,9 @@ A checkpoint's times here are its corrected ones. These proofs take the options 
 - That held readings come out when their wait is up, and not before. The feed is compared with a plain model of the rules, second by second, and across restarts.
 - That a stall in the middle of a round makes no prompt reading late.
 - That a flood can't starve the other pipes or quickly fill the disk, and that a stop empties a full pipe of 1 MB.
-- That the results' times and places are as if the clocks had been set, whenever the corrections were given, and that a journal from before corrections can be corrected.
+- That the results' times and places are as if the clocks had been set, whenever the corrections were given, if no line is a copy of another, and that a journal from before corrections can be corrected.
 - That `--once-within` changes nobody's time or place, with corrections and a gun time too, and that a crossing is still announced once after kills, power cuts and disk faults.
+- That sending lines again under the same options changes nobody's time or place, with bad clocks, corrections and a gun time too, and that only a larger limit mends a line.
 - That corrections which are given at once, or while the merger is killed, each count once, and that one which gave up on a paused merger has no effect.
 - That each option reaches its rule, in the built program.
 - Torn lines, and reopened, replaced and swapped pipes.

@@ -61,6 +61,45 @@ fn Sighting.note(self) -> Str? {
   if @is_corrected and not @is_estimate() { "corrected" } else { @late?.name }
 }
 
+// Returns the one that counts among the copies of a line, which are in the order that they came.
+// That's the first, unless it broke a limit and a copy was believed because that had been raised.
+fn copy_that_counts(copies: [Line], clocks: Clocks) -> Line {
+  first = copies[0]
+  if copies.size == 1 { return first }
+  sighting = first.sighting(clocks)
+  if not sighting.is_estimate() { return first }
+
+  // Under a limit that has been tried, only waiting or a correction can have made the difference.
+  var widest: Size = 0
+  for index, line in copies {
+    is_raised = if sighting.late == :clock_ahead {
+      line.had_larger_max_ahead(copies[widest], clocks)
+    } else {
+      line.had_larger_max_age(copies[widest], clocks)
+    }
+
+    if not is_raised { continue }
+    if not line.sighting(clocks).is_estimate() { return line }
+    widest = index
+  }
+
+  first
+}
+
+fn Line.had_larger_max_ahead(self, other: Line, clocks: Clocks) -> Bool {
+  clocks.tolerance(@number).max_ahead > clocks.tolerance(other.number).max_ahead
+}
+
+fn Line.had_larger_max_age(self, other: Line, clocks: Clocks) -> Bool {
+  if clocks.tolerance(@number).max_age > clocks.tolerance(other.number).max_age { return true }
+
+  // An early version didn't journal the options, but it shows that a line was let in at an age at
+  // which the other wasn't.
+  other.late == :clock_behind
+    and @late != :clock_behind
+    and @received - @time >= other.received - other.time
+}
+
 // Finishers are placed by this. A bad clock's backlog is received all at once, but its stamps still
 // show who came first.
 data Rank {
@@ -127,6 +166,17 @@ fn Results.add_entry(edit self, entry: Entry, late: LateReason?) {
     received: arrival.received,
     late,
   })
+}
+
+// A copy has the same checkpoint, bib and time as sent.
+fn Results.drop_copies(edit self, clocks: Clocks) {
+  claim every bib, _ in old @runners { @runners.has(bib) }
+
+  for _, edit lines in @runners {
+    lines.sort_by(line => (line.sent, line.checkpoint[..], line.number))
+    groups = lines.chunks_by(line => (line.sent, line.checkpoint[..]))
+    lines = groups.map(copies => copy_that_counts(copies, clocks))
+  }
 }
 
 // Returns one for each checkpoint of the course.
@@ -286,7 +336,8 @@ fn Results.rows(self, course: [Text], clocks: Clocks, gun: Moment?) -> List<Row>
   rows
 }
 
-pub fn Results.csv(self, clocks: Clocks, gun: Moment?) -> Text {
+pub fn Results.csv(take self, clocks: Clocks, gun: Moment?) -> Text {
+  @drop_copies(clocks)
   course = @course()
   rows = @rows(course, clocks, gun)
   header: List<Text> = ["place", "bib", "elapsed"]

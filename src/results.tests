@@ -279,6 +279,12 @@ fn Pass.events(self) -> List<Event> {
   if @moves_feed { [event, :publish(at(100_000))] } else { [event] }
 }
 
+fn without_copies(passes: [Pass]) -> List<Pass> {
+  passes
+    .group_by(pass => (pass.mat, pass.bib, pass.bad_stamp else pass.minute))
+    .map((_, copies) => copies[0])
+}
+
 fn row_of(bib: Bib, rows: [Text]) -> Text? {
   rows.first_where(row => row.split(',').get(1) == "{bib}")
 }
@@ -293,7 +299,8 @@ test "with a gun time, the results are as if nobody had warmed up, but for rows 
   gun: Small,
 ) {
   rows = rows_after(passes.flat_map(pass => pass.events()), gun: at(gun * 60))
-  raced = passes.filter(pass => pass.minute >= gun)
+  firsts = without_copies(passes)
+  raced = firsts.filter(pass => pass.minute >= gun)
   raced_rows = rows_after(raced.flat_map(pass => pass.events()))
   bibs = Set.of(passes.map(pass => pass.bib))
   expect rows.size == bibs.size
@@ -303,7 +310,7 @@ test "with a gun time, the results are as if nobody had warmed up, but for rows 
     expect row.cut_last(',').0 == raced_row.cut_last(',').0
     expect notes_with("out_of_order", row) == notes_with("out_of_order", raced_row)
     expect notes_with("before_gun", row) == Mat.all.filter_map(mat => {
-      here = passes.filter(pass => pass.bib == bib and pass.mat == mat)
+      here = firsts.filter(pass => pass.bib == bib and pass.mat == mat)
       latest = try here.map(pass => pass.minute).max()
       if latest < gun { "{mat.name} before_gun 09:0{latest}" } else { none }
     })
@@ -436,15 +443,28 @@ fn final_error(happenings: [Happening], mat: Mat, index: Size) -> Duration {
   0s
 }
 
+// Moves a runner's later passes at one mat by microseconds, so that no line is a copy of another,
+// whether or not the clocks are set.
+fn nudge(happenings: [Happening], index: Size) -> Duration {
+  :pass(mat, bib, _) = happenings[index] else panic("that isn't a pass")
+  -1us * happenings[..index].count(
+    earlier => earlier is :pass(where_seen, who, _) and (where_seen, who) == (mat, bib)
+  )
+}
+
 test "whenever corrections are given, times and places are as if the clocks had been set" (
   happenings: List<Happening>,
   gun: Small?,
 ) {
   fired = gun.map(minute => at(minute * 60))
-  rows = rows_of_race(happenings, (_, _) => 0s, fired)
+  rows = rows_of_race(happenings, (_, index) => nudge(happenings, index), fired)
   uncorrected =
     happenings.map(happening => if happening is :correct(_, _, _) { :pause(0) } else { happening })
-  set_rows = rows_of_race(uncorrected, (mat, index) => -final_error(happenings, mat, index), fired)
+  set_rows = rows_of_race(
+    uncorrected,
+    (mat, index) => nudge(happenings, index) - final_error(happenings, mat, index),
+    fired,
+  )
   expect rows.size == set_rows.size
   for i, row in rows {
     expect row.cut_last(',').0 == set_rows[i].cut_last(',').0
@@ -612,4 +632,15 @@ test "a line that's sent again is only mended by a larger limit of the kind that
   fault = if minute > first.pause { "clock_ahead" } else { "clock_behind" }
   cells = if is_believed { "09:0{minute}," } else { "09:0{first.pause},finish {fault}" }
   expect rows_after(history) == ["1,1,,,,{cells}"]
+}
+
+test "a warm-up that's mended is no finish, even in a journal that doesn't have the options" {
+  arrival = Arrival {
+    checkpoint: "finish",
+    reading: Reading { time: at(-60), bib: 1 },
+    received: at(7200),
+  }
+
+  history: List<Event> = [:reading(arrival, :clock_behind), :reading(arrival, none)]
+  expect rows_after(history, gun: at(0)) == [",1,,,,,finish before_gun 08:59"]
 }
