@@ -361,3 +361,12 @@ test "a correction doesn't reach a good line that's sent again" with scenarios {
     expect ["feed", "late"].sum(file => (read_file("race/{file}") else "").count(" #3 ")) == 1
   })
 }
+
+test "a dead finish stays in the course after two runs of one pipe each" with scenarios {
+  with_tool(() => {
+    journal_run([sent("start", 1, "08:00:00"), sent("half", 1, "09:05:00")])
+    journal_run([], names: ["finish"])
+    journal_run([], names: ["half"])
+    expect result_rows() == [",1,,08:00:00,09:05:00,,"]
+  })
+}
