@@ -246,6 +246,17 @@ test "restarts that leave out or mistype pipes don't change the results" (
   expect csv_after_runs(runs, seen_at: course) == csv_after_runs([course], seen_at: course)
 }
 
+test "whichever checkpoints are dead, runs that leave out pipes don't change the results" (
+  dead: List<Mat>,
+  left_out: List<(Mat, Mat)>,
+) {
+  course: List<Text> = ["start", "half", "finish"]
+  seen_at = course.filter(name => dead.all(mat => mat.name != name))
+  runs =
+    left_out.map(((one, other)) => course.filter(name => name != one.name and name != other.name))
+  expect csv_after_runs([course] + runs, seen_at) == csv_after_runs([course], seen_at)
+}
+
 test "a dead checkpoint stays in the course if a smaller run leaves it out" {
   runs: List<List<Text>> = [["start", "half", "finish"], ["half", "finish"], ["half"]]
   expect csv_after_runs(runs, seen_at: ["half"])
