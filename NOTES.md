@@ -92,4 +92,4 @@ None.
 - The part of a fast clock's backlog that's older than its error looks believable, and counts at its wrong times, with no note, until the clock is corrected.
 - Only a reading that's used is noted as `corrected`. The time in a `before_gun` or `out_of_order` note is the corrected one.
 - The latest run gives the order of the course. A checkpoint that it left out stays after the one that it used to follow.
-- A checkpoint that has no readings is taken for a mistyped name, and dropped from the course, if a later run with at least as many pipes left it out.
+- A checkpoint that has no readings is taken for a mistyped name, and dropped from the course, if a run after the last that named it has at least as many pipes as every run that named it. So a name that's mistyped again in a smaller run is back in the course until the next full one.

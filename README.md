@@ -128,7 +128,7 @@ A checkpoint's times here are its corrected ones. These proofs take the options 
 - That a file that's removed, replaced or changed in length during a run or a stop is put back, with a warning.
 - That readings keep flowing after each kind of warning, while standard error is a paused terminal, or a pipe or socket that nobody reads.
 - That no start destroys a byte of a damaged journal.
-- That restarts which leave out pipes, or mistype one and are then corrected, don't change the results.
+- That restarts which leave out pipes don't change the results, even if a checkpoint has sent nothing. Nor does a mistyped name, once it's corrected by a run with at least as many pipes as every run that had it.
 - That a bad clock's finisher is never placed level with or ahead of an earlier finisher, if its error is steady and its reader sends one line for each runner, oldest first, even if some of its readings were believed. If a chip is read several times, or lines are sent again, the places can be wrong until the clock is corrected: see REVIEWS.md. NOTES.md has the other limits.
 
 ## What's checked as it runs

@@ -203,12 +203,13 @@ fn Results.course(self) -> List<Text> {
   course
 }
 
-// It has no readings, and a later run had another pipe in its place. A smaller run doesn't show
-// that, since a dead start or finish mustn't give way to the checkpoint next to it.
+// It has no readings, and a later run had another pipe in its place. That takes a run as large as
+// any that named it, since a dead start or finish mustn't give way to the checkpoint next to it.
 fn Results.is_mistyped(self, name: Str) -> Bool {
   if @heard.has(name) { return false }
   last = @runs.find_last_where(names => names.has(name)) else panic("a run named it")
-  @runs[last + 1..].any(names => names.size >= @runs[last].size)
+  pipes = @runs[last + 1..].map(names => names.size).max() else return false
+  @runs.all(names => names.size <= pipes or not names.has(name))
 }
 
 // The latest run gives the order. A checkpoint that it left out stays after the one that it

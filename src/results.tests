@@ -229,6 +229,7 @@ test "a pipe's name that was mistyped at a restart doesn't become the finish" {
 }
 
 // A run reads some of the pipes. If a name is mistyped, it's started again with the right one.
+// Only runs of the same size make the same mistake.
 data Restart { left_out: List<Mat>, mistyped: Mat? }
 
 test "restarts that leave out or mistype pipes don't change the results" (
@@ -238,12 +239,25 @@ test "restarts that leave out or mistype pipes don't change the results" (
   var runs = List<List<Text>>()
   for restart in [Restart { left_out: [], mistyped: mistyped_at_first }] + restarts {
     mats = Mat.all.filter(mat => not restart.left_out.has(mat))
-    runs.push(mats.map(mat => if restart.mistyped == mat { "{mat.name}x" } else { "{mat.name}" }))
+    runs.push(mats.map(mat => if restart.mistyped == mat {
+      "{mat.name}{mats.size}"
+    } else {
+      "{mat.name}"
+    }))
+
     runs.push(mats.map(mat => "{mat.name}"))
   }
 
   course: List<Text> = ["start", "half", "finish"]
   expect csv_after_runs(runs, seen_at: course) == csv_after_runs([course], seen_at: course)
+}
+
+test "a name that's mistyped again in a smaller run stays until the next full one" {
+  course: List<Text> = ["start", "finish"]
+  runs: List<List<Text>> = [["strat", "finish"], course, ["strat"], ["start"]]
+  expect csv_after_runs(runs, seen_at: course).starts_with("place,bib,elapsed,strat,start,finish,")
+  expect csv_after_runs(runs + [course], seen_at: course)
+    == csv_after_runs([course], seen_at: course)
 }
 
 test "whichever checkpoints are dead, runs that leave out pipes don't change the results" (
