@@ -370,3 +370,25 @@ test "a dead finish stays in the course after two runs of one pipe each" with sc
     expect result_rows() == [",1,,08:00:00,09:05:00,,"]
   })
 }
+
+test "with a gun time, a backlog that's sent the next day counts at its own times" with scenarios {
+  with_tool(() => {
+    journal_run([
+      sent("start", 1, "08:00:00"),
+      sent("start", 2, "08:00:00"),
+      sent("finish", 1, "10:10:00", delay: 24h + 50m),
+      sent("finish", 2, "12:00:00", delay: 23h),
+    ])
+
+    expect result_rows("--gun 2026-10-04T08:00:00Z") == [
+      "1,1,2:10:00.000,08:00:00,,10:10:00,finish too_late",
+      "2,2,4:00:00.000,08:00:00,,12:00:00,",
+    ]
+
+    expect read_file("race/late")
+      == "2026-10-04T10:10:00.000Z finish 1 #3 clock_behind received=2026-10-05T11:00:00.000Z\n"
+
+    // Without it, the backlog can't be told from a slow clock.
+    expect result_rows()[1] == "2,1,27:00:00.000,08:00:00,,2026-10-05T11:00:00,finish clock_behind"
+  })
+}
