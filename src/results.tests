@@ -669,3 +669,33 @@ test "a warm-up that's mended is no finish, even in a journal that doesn't have 
   history: List<Event> = [:reading(arrival, :clock_behind), :reading(arrival, none)]
   expect rows_after(history, gun: at(0)) == [",1,,,,,finish before_gun 08:59"]
 }
+
+// A reading that's taken `minute` after the gun, and is sent `delay` times twelve hours later.
+data Upload { mat: Mat, bib: Small, minute: Small, delay: Small }
+
+// Every clock is `error` fast, and is corrected afterward.
+fn rows_of_uploads(uploads: [Upload], error: Duration) -> List<Text> {
+  tolerance = Tolerance { max_ahead: 1m, max_age: 24h }
+  var history: List<Event> = [:tolerance(tolerance)]
+  for upload in uploads {
+    taken = at(upload.minute * 60)
+    reading = Reading { time: taken + error, bib: upload.bib }
+    arrival = Arrival { checkpoint: upload.mat.name, reading, received: taken + 12h * upload.delay }
+    history.push(:reading(arrival, tolerance.clock_fault(reading.time, arrival.received)))
+  }
+
+  rows_after(history + Mat.all.map(mat => corrected(mat.name, error)), gun: at(0))
+}
+
+test "with a gun time, no delay in sending the race's readings changes a time or a place" (
+  uploads: List<Upload>,
+  error: ErrorChoice,
+) {
+  rows = rows_of_uploads(uploads, clock_errors[error])
+  prompt_rows = rows_of_uploads(uploads.map(one => Upload { ..one, delay: 0 }), clock_errors[error])
+  expect rows.size == prompt_rows.size
+  for i, row in rows {
+    expect row.cut_last(',').0 == prompt_rows[i].cut_last(',').0 and not row.contains("clock_")
+    expect notes_with("corrected", row) == notes_with("corrected", prompt_rows[i])
+  }
+}
