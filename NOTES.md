@@ -85,10 +85,11 @@ None.
 - A copy mends a line only if the copy is believed, and the limit that the first broke was larger in its run than for every earlier copy. It then counts in place of the first. Each is judged with the correction that covers its own number.
 - A journal from before corrections doesn't have its runs' options, so they're taken for the defaults. A line that was mended there by `--max-age` stays mended, but one that was mended by `--max-ahead` has to be sent again.
 - With `--gun`, a reading from before the gun gives no time or place, and puts no other out of order. One at exactly the gun counts. A bad clock's reading is judged by the time that it counts at, and not by its stamp.
+- With `--gun`, a reading whose time is at or after the gun is believed in the results however old it was. One that's stamped before the gun and beyond `--max-age` is still a bad clock's, so a warm-up in an old backlog can fill an empty cell.
 - If all of a runner's readings at a checkpoint are before the gun, it's a missed checkpoint, and the notes say `CHECKPOINT before_gun TIME`, with the latest of them.
 - A gun time that can't be read, or is later than this machine's clock, is a bad command line, and nothing is changed.
 - A bad clock's reading only fills a cell that the believed ones left empty, and not with a time before the runner's believed one at an earlier checkpoint. It counts at the time that it was received, or at the latest believed time that its checkpoint had sent by then, if that's later. That can cost the runner places, and give them to runners who were timed by a good clock.
-- A bad clock's readings that were received together are placed in the order of that clock's times. If a runner has several among them, the last counts. That's fair among them if the reader sends oldest first and its clock isn't set back within one backlog. But their times are too late, and a warm-up across the finish that's received after the start counts as a finish, so check each row that has such a note against the late file.
+- A bad clock's readings that were received together are placed in the order of that clock's times. If a runner has several among them, the last counts. That's fair among them if the reader sends one line for each runner, oldest first, and its clock isn't set back within one backlog. But their times are too late, and a warm-up across the finish that's received after the start counts as a finish, so check each row that has such a note against the late file.
 - The part of a fast clock's backlog that's older than its error looks believable, and counts at its wrong times, with no note, until the clock is corrected.
 - Only a reading that's used is noted as `corrected`. The time in a `before_gun` or `out_of_order` note is the corrected one.
 - The latest run gives the order of the course. A checkpoint that it left out stays after the one that it used to follow.

@@ -14,7 +14,7 @@ Build it with `stet release -o out/marathon`. Name a folder for the race, and th
     out/marathon finish race
     cat race/feed race/late race/results.csv
 
-The announcer follows the feed with `tail -F race/feed`. If you remove or save over the feed, late or scraps file during a run, the merger warns and puts it back. Ctrl-C or SIGTERM stops the merger, and after a stop or a crash the same command carries on. Its warnings go to standard error, and are put off while that's paused or full. `finish` publishes the readings that are still held, up to the present moment, and saves the results.
+The announcer follows the feed with `tail -F race/feed`. If you remove or save over the feed, late or scraps file during a run, the merger warns and puts it back. Ctrl-C or SIGTERM stops the merger, and after a stop or a crash the same command carries on. A start that's refused for a pipe's name leaves waiting writers waiting, and one that fails otherwise keeps what they've sent, if the disk allows. Warnings go to standard error, and are put off while that's paused or full. `finish` publishes the readings that are still held, up to the present moment, and saves the results.
 
 Give `finish` the gun time in RFC 3339, as in `finish race --gun 2026-10-04T08:00:00Z`, so that readings from before it give no time or place. Without it, a runner who warms up across the mats can be timed and placed by the warm-up. It only changes results.csv and isn't remembered, so give it each time.
 
@@ -48,6 +48,13 @@ If a runner's believed readings can't give every checkpoint a time in order, the
 **One reading against one can still cost a place,** since the earlier checkpoint then keeps its time. A runner who was only read at the finish and later at the start has no place, and a fast mat just before the finish can do the same. Check each row that's noted `finish out_of_order`.
 
 Only the first copy of a line counts, whatever is corrected. A copy has the same checkpoint, bib and time as sent. There's one exception: a line that wasn't believed can be mended by sending it again, under a larger `--max-age` if it was `clock_behind`, or a larger `--max-ahead` if it was `clock_ahead`.
+
+With `--gun`, a reading whose time is at or after the gun is never too old for the results, so a backlog can be sent the next day. It counts at its own time, noted `too_late`, or `corrected` if it was, though the late file says `clock_behind`. Without the gun, nothing tells a backlog that's older than `--max-age` from a slow clock. A bad clock's reading only fills an empty cell, and counts from when it was received.
+
+**While any row is noted `clock_ahead` or `clock_behind`, times and places may be wrong,** in other rows too. Do whichever of these fits, and run `finish` again, until no such note is left:
+- If that checkpoint's clock was wrong, correct it, as "Correcting a clock" shows.
+- If it was right and the backlog was old, give `finish` the `--gun`.
+- If the times were right and the note stays, as for a warm-up in an old backlog, or when this machine's clock was wrong, send the lines again to a run with a larger `--max-age` or `--max-ahead`.
 
 ## Announcing each crossing once
 A mat reads a chip several times as the runner crosses it, and a reader that reconnects sends its lines again. `--once-within 5s` suits a mat: a reading isn't announced if the feed already has that bib at that checkpoint, at the same time or up to five seconds earlier. The span counts from the announced line, so a runner who stays on the mat is announced again once it has gone by. Keep it shorter than a lap, if the course crosses a mat twice. With `0s`, only the very same time is a repeat, and without the option nothing is.
@@ -109,9 +116,11 @@ A checkpoint's times here are its corrected ones. These proofs take the options 
 **Pipes and results**
 - Each checkpoint has an allowance of lines, to limit a flood. What one sends doesn't touch another's allowance, progress or unfinished line, and neither does its hanging up. Only a checkpoint that has spent its own allowance is left off the list to be read. How an allowance is spent and earned back, and that each pipe on the list is read, are only tested.
 - Every reading that's parsed is recorded with its bib, its corrected time and the time that was sent, and a hang-up never makes one. The parsing is only tested.
+- A start opens no pipe until its check of the names has passed. What that check refuses is only tested.
 - A stop doesn't wait for the journal between its last read of a pipe and closing it, and closes it before the last sync. That it does so for every pipe, empties it first and keeps all that it read is only tested.
 - The results have a row for every runner in the feed and late readings that they're given. That they're given all of them, and which places they get, and the CSV text, are only tested.
 - Each row has a choice of the runner's believed times that's in the order of the course, with none before the gun, and no other such choice covers more checkpoints. Finding the runner's believed times, which of two equal choices is made, and how bad clocks fill the other cells are only tested.
+- With a gun time, a reading whose corrected time is between the gun and its arrival is believed, however old it was. That relies on the journal having its run's options, which is only tested.
 - With a gun time, no row has a time from before it, or is placed by one. A bad clock's reading counts from when it was received, though, so its warm-up can still give a place. That the gun is passed in, that later readings still count, and the notes are only tested.
 
 ## What's only tested
@@ -123,13 +132,15 @@ A checkpoint's times here are its corrected ones. These proofs take the options 
 - That `--once-within` changes nobody's time or place, with corrections and a gun time too, and that a crossing is still announced once after kills, power cuts and disk faults.
 - That sending lines again under the same options changes nobody's time or place, with bad clocks, corrections and a gun time too, and that only a larger limit mends a line.
 - That corrections which are given at once, or while the merger is killed, each count once, and that one which gave up on a paused merger has no effect.
+- That a start which is refused for a name leaves waiting writers waiting, and that one which runs out of files at any step keeps what they sent.
 - That each option reaches its rule, in the built program.
 - Torn lines, and reopened, replaced and swapped pipes.
 - That a file that's removed, replaced or changed in length during a run or a stop is put back, with a warning.
 - That readings keep flowing after each kind of warning, while standard error is a paused terminal, or a pipe or socket that nobody reads.
 - That no start destroys a byte of a damaged journal.
 - That restarts which leave out pipes don't change the results, even if a checkpoint has sent nothing. Nor does a mistyped name, once it's corrected by a run with at least as many pipes as every run that had it.
-- That a bad clock's finisher is never placed level with or ahead of an earlier finisher, if its error is steady and its reader sends one line for each runner, oldest first, even if some of its readings were believed. If a chip is read several times, or lines are sent again, the places can be wrong until the clock is corrected: see REVIEWS.md. NOTES.md has the other limits.
+- That with a gun time, no delay in sending a right or corrected clock's readings from after the gun changes a time or a place.
+- That a bad clock's finishers keep their order, if its error is steady, its reader sends one line for each runner, oldest first, and its readings aren't on both sides of `--max-age`. Otherwise the places can be wrong while the rows have their `clock_` notes. NOTES.md has the other limits.
 
 ## What's checked as it runs
 - Each batch's checksum when the journal is read, and that the feed, late and scraps files match the journal at every start.

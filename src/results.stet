@@ -21,16 +21,26 @@ data Sighting { time: Moment, stamp: Moment, late: LateReason?, is_corrected: Bo
 
 // Applies the correction that covers the reading now, which may not be the one that it arrived
 // under.
-fn Line.sighting(self, clocks: Clocks) -> Sighting {
+fn Line.sighting(self, clocks: Clocks, gun: Moment?) -> Sighting {
   claim result.stamp == clocks.corrected(@checkpoint, @number, @sent)
   claim result.time == if result.is_estimate() { @received } else { result.stamp }
 
+  // However old it is, a time from the gun on is believed, unless it was ahead of its arrival.
+  claim if gun is some(fired)
+      and fired <= result.stamp <= @received
+      and @was_judged_by(clocks.tolerance(@number)) {
+    not result.is_estimate()
+  }
+
   stamp = clocks.corrected(@checkpoint, @number, @sent)
-  late = if stamp == @time {
+  var late = if stamp == @time {
     @late
   } else {
     clocks.tolerance(@number).clock_fault(stamp, @received)
   }
+
+  // Only the gun can tell an old backlog from a slow clock.
+  if late == :clock_behind and gun is some(fired) and stamp >= fired { late = :too_late }
 
   is_corrected = stamp != @sent or stamp != @time
   var sighting = Sighting { time: stamp, stamp, late, is_corrected }
@@ -40,17 +50,22 @@ fn Line.sighting(self, clocks: Clocks) -> Sighting {
 
 // Its run put it down to a bad clock just if its time was beyond that run's tolerance.
 spec fn Line.was_judged_by(self, tolerance: Tolerance) -> Bool {
-  (@late is some(:clock_ahead | :clock_behind))
-    == (@time - @received > tolerance.max_ahead or @received - @time > tolerance.max_age)
+  (@late == :clock_ahead) == (@time - @received > tolerance.max_ahead)
+    and (@late == :clock_behind) == (@received - @time > tolerance.max_age)
 }
 
 // A reading gives the same time and rank whatever correction it arrived under, and whichever file
 // that put it in.
-pub proof fn earlier_corrections_leave_no_trace(line: Line, other: Line, clocks: Clocks) {
+pub proof fn earlier_corrections_leave_no_trace(
+  line: Line,
+  other: Line,
+  clocks: Clocks,
+  gun: Moment?,
+) {
   require other == Line { ..line, time: other.time, late: other.late }
   require line.was_judged_by(clocks.tolerance(line.number))
   require other.was_judged_by(clocks.tolerance(line.number))
-  claim line.sighting(clocks).rank() == other.sighting(clocks).rank()
+  claim line.sighting(clocks, gun).rank() == other.sighting(clocks, gun).rank()
 }
 
 fn Sighting.is_estimate(self) -> Bool { @late is some(:clock_ahead | :clock_behind) }
@@ -63,10 +78,10 @@ fn Sighting.note(self) -> Str? {
 
 // Returns the one that counts among the copies of a line, which are in the order that they came.
 // That's the first, unless it broke a limit and a copy was believed because that had been raised.
-fn copy_that_counts(copies: [Line], clocks: Clocks) -> Line {
+fn copy_that_counts(copies: [Line], clocks: Clocks, gun: Moment?) -> Line {
   first = copies[0]
   if copies.size == 1 { return first }
-  sighting = first.sighting(clocks)
+  sighting = first.sighting(clocks, gun)
   if not sighting.is_estimate() { return first }
 
   // Under a limit that has been tried, only waiting or a correction can have made the difference.
@@ -79,7 +94,7 @@ fn copy_that_counts(copies: [Line], clocks: Clocks) -> Line {
     }
 
     if not is_raised { continue }
-    if not line.sighting(clocks).is_estimate() { return line }
+    if not line.sighting(clocks, gun).is_estimate() { return line }
     widest = index
   }
 
@@ -169,22 +184,22 @@ fn Results.add_entry(edit self, entry: Entry, late: LateReason?) {
 }
 
 // A copy has the same checkpoint, bib and time as sent.
-fn Results.drop_copies(edit self, clocks: Clocks) {
+fn Results.drop_copies(edit self, clocks: Clocks, gun: Moment?) {
   claim every bib, _ in old @runners { @runners.has(bib) }
 
   for _, edit lines in @runners {
     lines.sort_by(line => (line.sent, line.checkpoint[..], line.number))
     groups = lines.chunks_by(line => (line.sent, line.checkpoint[..]))
-    lines = groups.map(copies => copy_that_counts(copies, clocks))
+    lines = groups.map(copies => copy_that_counts(copies, clocks, gun))
   }
 }
 
 // Returns one for each checkpoint of the course.
-fn Results.floors(self, course: [Text], clocks: Clocks) -> List<Floor> {
+fn Results.floors(self, course: [Text], clocks: Clocks, gun: Moment?) -> List<Floor> {
   var leads = Map<Text, List<Lead>>()
   for _, lines in @runners {
     for line in lines {
-      time = line.sighting(clocks).time
+      time = line.sighting(clocks, gun).time
       if time > line.received {
         leads.get_or_insert(line.checkpoint, []).push(Lead { received: line.received, time })
       }
@@ -245,11 +260,12 @@ fn sightings_along(
   lines: [Line],
   floors: [Floor],
   clocks: Clocks,
+  gun: Moment?,
 ) -> List<List<Sighting>> {
   var sightings = List.filled(course.size, List<Sighting>())
   for line in lines {
     position = course.find(line.checkpoint) else continue  // Only a failed start has named it.
-    var sighting = line.sighting(clocks)
+    var sighting = line.sighting(clocks, gun)
     if sighting.is_estimate() { sighting.time = floors[position].raise(sighting.time) }
     sightings[position].push(sighting)
   }
@@ -328,9 +344,9 @@ fn Results.rows(self, course: [Text], clocks: Clocks, gun: Moment?) -> List<Row>
     every row in result { row.is_timed_from(fired) }
   }
 
-  floors = @floors(course, clocks)
+  floors = @floors(course, clocks, gun)
   var rows = @runners.map((bib, lines) => {
-    Row.of(bib, course, sightings_along(course, lines, floors, clocks), gun)
+    Row.of(bib, course, sightings_along(course, lines, floors, clocks, gun), gun)
   })
 
   rows.sort_by(row => (row.rank is none, row.rank else Rank {}, row.bib))
@@ -338,7 +354,7 @@ fn Results.rows(self, course: [Text], clocks: Clocks, gun: Moment?) -> List<Row>
 }
 
 pub fn Results.csv(take self, clocks: Clocks, gun: Moment?) -> Text {
-  @drop_copies(clocks)
+  @drop_copies(clocks, gun)
   course = @course()
   rows = @rows(course, clocks, gun)
   header: List<Text> = ["place", "bib", "elapsed"]
