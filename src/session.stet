@@ -53,6 +53,7 @@ pub fn Session.new(take race: Race, take merger: Merger) -> Session {
 pub fn Session.begin(edit self) {
   proved require @is_in_step()
   claim if succeeds { @is_in_step() and @merger.batch.events.is_empty() }
+  claim @merger.ledger.once_within == (old @merger).pace.timing.once_within
 
   @merger.begin()
   tasks.uncanceled(forever, () => @commit())

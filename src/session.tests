@@ -395,6 +395,7 @@ test "however and whenever a file is spoiled, it soon has its own lines, and a w
 
   (race, ledger) = Race.open("race")
   var session = Session.new(race, Merger.new(["start"], timing, ledger, now()))
+  session.begin()
   var pipes = ScriptedPipes { pipes: [ScriptedPipe { inputs }] }
   tasks.cancel_when(
     () => session.run(edit pipes),
