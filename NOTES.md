@@ -4,24 +4,18 @@
 None.
 
 ## Rules that must always hold
-1. Every journaled reading ends up in the feed or the late file exactly once, even after a crash.
+1. Every journaled reading is in the feed or the late file exactly once, even after a crash. A file that's put back has the same lines, in the same order.
 2. The announcer never sees time run backward.
 3. A reading is held until the other checkpoints have passed its time or the wait is up, and no checkpoint can hold it forever.
-4. One checkpoint with a wildly wrong clock can't make the others' readings late.
-5. A checkpoint that floods its pipe never keeps the others from being read.
+4. One checkpoint's clock can't make the others' readings late, whether it's wildly wrong or was corrected by mistake. If its times look believable, that only covers readings which are in order and are read within the wait.
+5. Every pipe keeps being read, however another checkpoint floods its own, and whether or not anyone reads the warnings.
 6. A writer that vanishes mid-line never produces a false reading, or costs the next writer a true one, if that one begins with a whole line.
-7. No runner is left out of the final results because a reading came late.
-8. With a gun time, no time or place in the results comes from before it, and no runner loses their row.
-9. A file that's put back has each of its readings exactly once, in the same order.
-10. No reading waits for a warning to be read.
-11. Times and places in the results depend on which correction applies to each reading, and never on whether it was given before or after the reading came.
-12. A confirmed correction survives a crash, and no correction changes, repeats or removes a line of the feed or late file.
-13. A mistaken correction can't make another checkpoint's readings late, if they're in order and are read within the wait.
-14. With `--once-within`, the announcer is never given a bib again at one checkpoint within SPAN, and every other reading whose turn comes is announced.
-15. `--once-within` changes nobody's time or place in the results.
-16. A start that's refused for its pipes' names costs no reading.
-17. Each runner keeps believed times at as many checkpoints as can be in order.
-18. Sending a line again under the same options changes nobody's time or place.
+7. A start that's refused for its pipes' names costs no reading.
+8. With `--once-within`, the announcer is never given a bib again at one checkpoint within SPAN, and every other reading whose turn comes is announced.
+9. A confirmed correction survives a crash, and no correction changes, repeats or removes a line of the feed or the late file.
+10. Every runner who was read has a row in the results, even if the readings came late or were before the gun.
+11. Each runner keeps believed times at as many checkpoints as can be in order. With a gun time, no time or place comes from before it.
+12. Nobody's time or place depends on `--once-within`, on whether a line was sent again under the same options, or on whether a correction was given before or after the readings that it covers.
 
 ## Other rules
 **The feed**
