@@ -23,6 +23,8 @@ test "a bad command line is refused" with scenarios {
     expect is_refused("run race", 2, "PIPE")
     expect is_refused("run race a/start b/start", 2, "two checkpoints are named start")
     expect is_refused("run race 21,1k", 2, "may only have letters")
+    expect is_refused("run race start 21,1k", 2, "21,1k")
+    expect is_refused("corrections race", 1, "journal")
     expect is_refused("run race start --wait=-1s", 2, "--wait")
   })
 }
@@ -49,6 +51,27 @@ test "a span for repeats that's missing, negative or unreadable changes nothing"
 
 test "a race that was never run can't be finished" with scenarios {
   with_tool(() => { expect is_refused("finish race", 1, "no such file") })
+}
+
+test "a journal's torn end is set aside, with a warning that names its file" with scenarios {
+  with_tool(() => {
+    write_file("race/journal", "torn")
+    outcome = run_command("finish race")
+    expect outcome.exit_code == 0 and outcome.stdout == "in the feed: 0, late: 0, scraps: 0\n"
+    unread = outcome.stderr.trim().cut_last(' ').1 else ""
+    expect unread.starts_with("race/journal.unread-0-")
+    expect read_file(unread) == "torn" and read_file("race/journal") == ""
+  })
+}
+
+test "a feed that the journal doesn't account for is refused, and left as it is" with scenarios {
+  with_tool(() => {
+    feed = "2026-10-04T10:10:00.000Z finish 1 #1\n"
+    write_file("race/journal", "")
+    write_file("race/feed", feed)
+    expect is_refused("finish race", 1, "race/feed") and read_file("race/feed") == feed
+    expect output_of("corrections race") == "" and read_file("race/feed") == feed
+  })
 }
 
 test "an ordinary file isn't taken for a pipe" with scenarios {
@@ -225,6 +248,7 @@ test "a correction that's refused changes nothing, and nor does a listing" with 
       expect is_refused("correct nowhere half {options}", 2, named)
     }
 
+    expect is_refused("correct race half --fast 1500us", 2, "milliseconds")
     expect is_refused("correct race half --slow 1h", 2, "half")
     expect is_refused("correct nowhere half --fast 8s", 1, "journal")
     expect is_refused("corrections nowhere", 1, "journal")
