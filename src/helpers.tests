@@ -6,6 +6,8 @@ import ./lines { Bib, Reading }
 import ./merger { Merger }
 import ./pace { Now, Timing }
 
+pub type Mat = start | half | finish
+
 pub const timing = Timing { wait: 10s, max_lag: 20s, max_ahead: 15s, max_age: 1h }
 
 // The gun is at 2027-03-01T09:00:00Z, when a test's simulated clock starts.

@@ -3,7 +3,8 @@ import ./clocks { Clocks, Tolerance, span_text }
 import ./events { Output }
 import ./ledger { Entry, LateReason }
 import ./lines { Bib }
-import ./order
+import ./results/course { Course }
+import ./results/order
 
 // A reading as the feed or the late file has it.
 data Line {
@@ -147,11 +148,7 @@ fn Floor.raise(self, received: Moment) -> Moment {
   if count == 0 { received } else { max(received, @steps[count - 1].time) }
 }
 
-pub type Results {
-  runs: List<List<Text>> = [],  // each run's checkpoints
-  heard: Set<Text> = Set(),     // the checkpoints that have readings
-  runners: Map<Bib, List<Line>> = Map(),
-}
+pub type Results { course: Course = Course.new(), runners: Map<Bib, List<Line>> = Map() }
 
 pub fn Results.new() -> Results { Results {} }
 
@@ -161,7 +158,7 @@ pub fn Results.add(edit self, output: Output) {
   claim every late in output.late { @runners.has(late.entry.arrival.reading.bib) }
   claim every bib, _ in old @runners { @runners.has(bib) }
 
-  @runs.extend(output.courses)
+  for names in output.courses { @course.add_run(names) }
   for entry in output.feed { @add_entry(entry, none) }
 
   // A repeat came in time, and counts as it would have in the feed.
@@ -172,7 +169,7 @@ pub fn Results.add(edit self, output: Output) {
 
 fn Results.add_entry(edit self, entry: Entry, late: LateReason?) {
   Entry { number, arrival } = entry
-  @heard.add(arrival.checkpoint)
+  @course.add_reading(arrival.checkpoint)
   @runners.get_or_insert(arrival.reading.bib, []).push(Line {
     checkpoint: arrival.checkpoint,
     number,
@@ -207,36 +204,6 @@ fn Results.floors(self, course: [Text], clocks: Clocks, gun: Moment?) -> List<Fl
   }
 
   course.map(name => Floor.of(leads.get(name) else []))
-}
-
-fn Results.course(self) -> List<Text> {
-  var course = List<Text>()
-  for names in @runs {
-    course = merge_courses(course, names.filter(name => not @is_mistyped(name)))
-  }
-
-  course
-}
-
-// It has no readings, and a later run had another pipe in its place. That takes a run as large as
-// any that named it, since a dead start or finish mustn't give way to the checkpoint next to it.
-fn Results.is_mistyped(self, name: Str) -> Bool {
-  if @heard.has(name) { return false }
-  last = @runs.find_last_where(names => names.has(name)) else panic("a run named it")
-  pipes = @runs[last + 1..].map(names => names.size).max() else return false
-  @runs.all(names => names.size <= pipes or not names.has(name))
-}
-
-// The latest run gives the order. A checkpoint that it left out stays after the one that it
-// followed, so that a run to upload one reader's backlog doesn't move the finish.
-fn merge_courses(known: [Text], latest: [Text]) -> List<Text> {
-  var course = copy latest, position: Size = 0
-  for name in known {
-    if not course.has(name) { course.insert(position, name) }
-    position = (course.find(name) else panic("it was just added")) + 1
-  }
-
-  course
 }
 
 // `times` has one item for each checkpoint of the course.
@@ -355,7 +322,7 @@ fn Results.rows(self, course: [Text], clocks: Clocks, gun: Moment?) -> List<Row>
 
 pub fn Results.csv(take self, clocks: Clocks, gun: Moment?) -> Text {
   @drop_copies(clocks, gun)
-  course = @course()
+  course = @course.checkpoints()
   rows = @rows(course, clocks, gun)
   header: List<Text> = ["place", "bib", "elapsed"]
   var csv = "{(header + course).join(",")},notes\n", place = 1
