@@ -1,152 +1,13 @@
 // The final results, from the feed and the late readings together.
-import ./clocks { Clocks, Tolerance, span_text }
+import ./clocks { Clocks, span_text }
 import ./events { Output }
 import ./ledger { Entry, LateReason }
 import ./lines { Bib }
+import ./results/copies
 import ./results/course { Course }
+import ./results/floors
 import ./results/order
-
-// A reading as the feed or the late file has it.
-data Line {
-  checkpoint: Text,
-  number: Int,
-  time: Moment,
-  sent: Moment,
-  received: Moment,
-  late: LateReason?,
-}
-
-// A runner seen at a checkpoint. If its clock was wrong, `time` is when the reading was received,
-// which is never before the runner really passed. `stamp` is what the clock said, as corrected.
-data Sighting { time: Moment, stamp: Moment, late: LateReason?, is_corrected: Bool }
-
-// Applies the correction that covers the reading now, which may not be the one that it arrived
-// under.
-fn Line.sighting(self, clocks: Clocks, gun: Moment?) -> Sighting {
-  claim result.stamp == clocks.corrected(@checkpoint, @number, @sent)
-  claim result.time == if result.is_estimate() { @received } else { result.stamp }
-
-  // However old it is, a time from the gun on is believed, unless it was ahead of its arrival.
-  claim if gun is some(fired)
-      and fired <= result.stamp <= @received
-      and @was_judged_by(clocks.tolerance(@number)) {
-    not result.is_estimate()
-  }
-
-  stamp = clocks.corrected(@checkpoint, @number, @sent)
-  var late = if stamp == @time {
-    @late
-  } else {
-    clocks.tolerance(@number).clock_fault(stamp, @received)
-  }
-
-  // Only the gun can tell an old backlog from a slow clock.
-  if late == :clock_behind and gun is some(fired) and stamp >= fired { late = :too_late }
-
-  is_corrected = stamp != @sent or stamp != @time
-  var sighting = Sighting { time: stamp, stamp, late, is_corrected }
-  if sighting.is_estimate() { sighting.time = @received }
-  sighting
-}
-
-// Its run put it down to a bad clock just if its time was beyond that run's tolerance.
-spec fn Line.was_judged_by(self, tolerance: Tolerance) -> Bool {
-  (@late == :clock_ahead) == (@time - @received > tolerance.max_ahead)
-    and (@late == :clock_behind) == (@received - @time > tolerance.max_age)
-}
-
-// A reading gives the same time and rank whatever correction it arrived under, and whichever file
-// that put it in.
-pub proof fn earlier_corrections_leave_no_trace(
-  line: Line,
-  other: Line,
-  clocks: Clocks,
-  gun: Moment?,
-) {
-  require other == Line { ..line, time: other.time, late: other.late }
-  require line.was_judged_by(clocks.tolerance(line.number))
-  require other.was_judged_by(clocks.tolerance(line.number))
-  claim line.sighting(clocks, gun).rank() == other.sighting(clocks, gun).rank()
-}
-
-fn Sighting.is_estimate(self) -> Bool { @late is some(:clock_ahead | :clock_behind) }
-
-fn Sighting.is_believed_at(self, time: Moment) -> Bool { @time == time and not @is_estimate() }
-
-fn Sighting.note(self) -> Str? {
-  if @is_corrected and not @is_estimate() { "corrected" } else { @late?.name }
-}
-
-// Returns the one that counts among the copies of a line, which are in the order that they came.
-// That's the first, unless it broke a limit and a copy was believed because that had been raised.
-fn copy_that_counts(copies: [Line], clocks: Clocks, gun: Moment?) -> Line {
-  first = copies[0]
-  if copies.size == 1 { return first }
-  sighting = first.sighting(clocks, gun)
-  if not sighting.is_estimate() { return first }
-
-  // Under a limit that has been tried, only waiting or a correction can have made the difference.
-  var widest: Size = 0
-  for index, line in copies {
-    is_raised = if sighting.late == :clock_ahead {
-      line.had_larger_max_ahead(copies[widest], clocks)
-    } else {
-      line.had_larger_max_age(copies[widest], clocks)
-    }
-
-    if not is_raised { continue }
-    if not line.sighting(clocks, gun).is_estimate() { return line }
-    widest = index
-  }
-
-  first
-}
-
-fn Line.had_larger_max_ahead(self, other: Line, clocks: Clocks) -> Bool {
-  clocks.tolerance(@number).max_ahead > clocks.tolerance(other.number).max_ahead
-}
-
-fn Line.had_larger_max_age(self, other: Line, clocks: Clocks) -> Bool {
-  if clocks.tolerance(@number).max_age > clocks.tolerance(other.number).max_age { return true }
-
-  // An early version didn't journal the options, but it shows that a line was let in at an age at
-  // which the other wasn't.
-  other.late == :clock_behind
-    and @late != :clock_behind
-    and @received - @time >= other.received - other.time
-}
-
-// Finishers are placed by this. A bad clock's backlog is received all at once, but its stamps still
-// show who came first.
-data Rank {
-  time: Moment = Moment.epoch(),
-  is_estimate: Bool = false,
-  stamp: Moment = Moment.epoch(),
-}
-
-Rank is Ordered
-
-fn Sighting.rank(self) -> Rank {
-  Rank { time: @time, is_estimate: @is_estimate(), stamp: @stamp }
-}
-
-// A reading that was believed, though its time was later than its arrival.
-data Lead { received: Moment, time: Moment }
-
-// The older part of a fast clock's backlog is believed, and the rest mustn't be placed before that.
-// So a bad clock's reading can't count as earlier than one that its checkpoint had already sent.
-type Floor { steps: List<Lead> }  // in order by both fields
-
-fn Floor.of(leads: [Lead]) -> Floor {
-  var steps = leads.sorted_by(lead => lead.received)
-  for i in 1..steps.size { steps[i].time = max(steps[i].time, steps[i - 1].time) }
-  Floor { steps }
-}
-
-fn Floor.raise(self, received: Moment) -> Moment {
-  count = @steps.partition_point(step => step.received <= received)
-  if count == 0 { received } else { max(received, @steps[count - 1].time) }
-}
+import ./results/sightings { Judge, Line, Rank, Runner, Sighting }
 
 pub type Results { course: Course = Course.new(), runners: Map<Bib, List<Line>> = Map() }
 
@@ -180,32 +41,6 @@ fn Results.add_entry(edit self, entry: Entry, late: LateReason?) {
   })
 }
 
-// A copy has the same checkpoint, bib and time as sent.
-fn Results.drop_copies(edit self, clocks: Clocks, gun: Moment?) {
-  claim every bib, _ in old @runners { @runners.has(bib) }
-
-  for _, edit lines in @runners {
-    lines.sort_by(line => (line.sent, line.checkpoint[..], line.number))
-    groups = lines.chunks_by(line => (line.sent, line.checkpoint[..]))
-    lines = groups.map(copies => copy_that_counts(copies, clocks, gun))
-  }
-}
-
-// Returns one for each checkpoint of the course.
-fn Results.floors(self, course: [Text], clocks: Clocks, gun: Moment?) -> List<Floor> {
-  var leads = Map<Text, List<Lead>>()
-  for _, lines in @runners {
-    for line in lines {
-      time = line.sighting(clocks, gun).time
-      if time > line.received {
-        leads.get_or_insert(line.checkpoint, []).push(Lead { received: line.received, time })
-      }
-    }
-  }
-
-  course.map(name => Floor.of(leads.get(name) else []))
-}
-
 // `times` has one item for each checkpoint of the course.
 data Row {
   bib: Bib,
@@ -222,22 +57,10 @@ spec fn Row.is_timed_from(self, start: Moment) -> Bool {
 }
 
 // Returns one runner's sightings at each checkpoint of the course.
-fn sightings_along(
-  course: [Text],
-  lines: [Line],
-  floors: [Floor],
-  clocks: Clocks,
-  gun: Moment?,
-) -> List<List<Sighting>> {
-  var sightings = List.filled(course.size, List<Sighting>())
-  for line in lines {
-    position = course.find(line.checkpoint) else continue  // Only a failed start has named it.
-    var sighting = line.sighting(clocks, gun)
-    if sighting.is_estimate() { sighting.time = floors[position].raise(sighting.time) }
-    sightings[position].push(sighting)
-  }
-
-  sightings
+fn sightings_along(course: [Text], runner: Runner) -> List<List<Sighting>> {
+  var along = List.filled(course.size, List<Sighting>())
+  for pass in runner.passes { along[pass.position].push(pass.sighting) }
+  along
 }
 
 fn believed_times(here: [Sighting]) -> List<Moment> {
@@ -263,7 +86,9 @@ fn sighting_for_cell(here: [Sighting], kept: Moment?, earliest: Moment?) -> Sigh
   })
 
   // A bad clock's warm-up can't be told from the real thing, so the last in a backlog counts.
-  usable.min_by(sighting => (sighting.time, -sighting.stamp.micros(), sighting.note() is not none))
+  usable.min_by(
+    sighting => (sighting.time, -sighting.corrected.micros(), sighting.note() is not none)
+  )
 }
 
 fn Row.of(bib: Bib, course: [Text], sightings: [List<Sighting>], gun: Moment?) -> Row {
@@ -301,19 +126,24 @@ fn Row.of(bib: Bib, course: [Text], sightings: [List<Sighting>], gun: Moment?) -
 }
 
 // Returns a row for each runner: the finishers in the order that they finished, and then the rest.
-fn Results.rows(self, course: [Text], clocks: Clocks, gun: Moment?) -> List<Row> {
-  claim result.size == @runners.size
-  claim every bib, _ in @runners {
+fn Results.rows(take self, course: [Text], judge: Judge) -> List<Row> {
+  claim result.size == (old @runners).size
+  claim every bib, _ in old @runners {
     any row in result { row.bib == bib }
   }
 
-  claim if gun is some(fired) {
+  claim if judge.gun is some(fired) {
     every row in result { row.is_timed_from(fired) }
   }
 
-  floors = @floors(course, clocks, gun)
-  var rows = @runners.map((bib, lines) => {
-    Row.of(bib, course, sightings_along(course, lines, floors, clocks, gun), gun)
+  var runners = List<Runner>()
+  for bib, lines in take @runners {
+    runners.push(Runner { bib, passes: copies.counted_passes(lines, course, judge) })
+  }
+
+  floors.raise_estimates(edit runners, course.size)
+  var rows = runners.map(runner => {
+    Row.of(runner.bib, course, sightings_along(course, runner), judge.gun)
   })
 
   rows.sort_by(row => (row.rank is none, row.rank else Rank {}, row.bib))
@@ -321,9 +151,8 @@ fn Results.rows(self, course: [Text], clocks: Clocks, gun: Moment?) -> List<Row>
 }
 
 pub fn Results.csv(take self, clocks: Clocks, gun: Moment?) -> Text {
-  @drop_copies(clocks, gun)
   course = @course.checkpoints()
-  rows = @rows(course, clocks, gun)
+  rows = @rows(course, Judge { clocks, gun })
   header: List<Text> = ["place", "bib", "elapsed"]
   var csv = "{(header + course).join(",")},notes\n", place = 1
   for index, row in rows {

@@ -1,3 +1,4 @@
+import ./clocks { Tolerance }
 import ./events { Event }
 import ./helpers { Mat, at, begin_run, correction, now_at, reading_event }
 import ./ledger { Arrival, Ledger }
