@@ -1,9 +1,8 @@
 // Times and events for tests. A time is given as seconds after the gun.
 import ./clocks { Correction, ReadingNumber }
 import ./events { Event }
-import ./ledger { Arrival, Ledger }
+import ./ledger { Arrival }
 import ./lines { Bib, Reading }
-import ./merger { Merger }
 import ./pace { Now, Timing }
 
 pub type Mat = start | half | finish
@@ -15,12 +14,6 @@ pub fn at(second: Int) -> Moment { Moment.from_seconds(1_803_891_600 + second) }
 
 pub fn now_at(second: Int) -> Now {
   Now { wall: at(second), steady: MonotonicTime.distant_past() + 1s * second }
-}
-
-pub fn begin_run(names: [Text], options: Timing, take earlier: Ledger, now: Now) -> Merger {
-  var begun = Merger.new(names, options, earlier, now)
-  begun.begin()
-  begun
 }
 
 // A reading that arrived a second after it was taken.

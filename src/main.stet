@@ -12,12 +12,12 @@ import time
 import ./clocks { Correction, Direction, ReadingNumber, Refusal }
 import ./corrections
 import ./finish
-import ./merger { Merger }
 import ./outbox { Outbox, Unsent }
 import ./pace { Span, Timing }
 import ./pipes { Pipes }
 import ./race { Race }
 import ./session { Session }
+import ./start
 
 // Merges the readings from a race's checkpoints into one feed, in time order.
 type Command =
@@ -101,21 +101,7 @@ fn merge(folder: Path, paths: [Path], names: [Text], timing: Timing) {
     }
   }
 
-  // The race is locked first, so that a second merger never touches the pipes.
-  (race, ledger) = Race.open(folder)
-  found = pipes.find_all(paths)
-  var running = Session.new(race, Merger.new(names, timing, ledger, session.now()))
-  var inputs = Pipes.new()
-  {
-    inputs.open(found)
-    _ = io.open("{folder}/journal")  // A commit needs a file descriptor, and none may be left.
-  } catch e {
-    inputs.silence_warnings()
-    running.abandon(edit inputs)
-    fail e
-  }
-
-  running.begin()
+  var (running, inputs) = start.begin_run(folder, paths, names, timing)
   Log.line("marathon: started. Readings journaled so far: {running.merger.ledger.count}")
   running.run(edit inputs)
   held = running.merger.ledger.held.size

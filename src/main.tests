@@ -4,9 +4,9 @@ import time
 import server/scenarios { CommandResult, main_host, read_file, run_command, write_file }
 import ./batch { Batch }
 import ./events { Event }
-import ./helpers { begin_run }
 import ./ledger { Arrival }
 import ./lines { Bib, Reading }
+import ./merger { Merger }
 import ./pace { Now }
 
 fn with_tool(scene: fn()) {
@@ -318,7 +318,7 @@ fn journal_run(lines: [Sent], names: List<Text> = ["start", "half", "finish"]) {
       var (race, ledger) = Race.open("race")
       Run { wait, max_lag, max_ahead, max_age, .. } = Run {}
       timing = Timing { wait, max_lag, max_ahead, max_age }
-      var running = begin_run(names, timing, ledger, session.now())
+      var running = Merger.new(names, timing, ledger, session.now())
       for line in lines {
         pipe = names.find(line.checkpoint) else panic("the run has no such pipe")
         now = Now { wall: line.time + line.delay, steady: Clock.monotonic() }

@@ -17,13 +17,30 @@ pub type Merger {
 }
   claim identical(@ledger, @batch.after)
 
-// `ledger` is what earlier runs left. The readings that it holds start their waits again.
+// Begins the race's latest run, and records its course and options. `ledger` is what earlier runs
+// left. The readings that it holds start their waits again.
 pub fn Merger.new(names: [Text], timing: Timing, take ledger: Ledger, now: Now) -> Merger {
   claim identical(result.batch.before, old ledger)
   claim result.pace.timing == timing
 
-  var pace = Pace.new(timing, names.size, now)
-  for entry in ledger.held.unordered() { pace.start_wait(entry.time(), now) }
+  // A run goes by its own span for repeats, or by none, whatever the last one had.
+  claim result.ledger.once_within == timing.once_within
+
+  var merger = Merger.receiver(names, timing, ledger, now)
+  for entry in merger.ledger.held.unordered() { merger.pace.start_wait(entry.time(), now) }
+  merger.record(:course(names))
+  span = timing.once_within
+  if span != merger.ledger.once_within { merger.record(:once_within(span)) }
+  merger
+}
+
+// Returns a merger that only records what its readings are judged by, and so doesn't count as a
+// run. That's all that a failed start needs.
+pub fn Merger.receiver(names: [Text], timing: Timing, take ledger: Ledger, now: Now) -> Merger {
+  claim identical(result.batch.before, old ledger)
+  claim result.pace.timing == timing
+
+  pace = Pace.new(timing, names.size, now)
   checkpoints = names.map(name => Checkpoint {
     name,
     splitter: Splitter.new(),
@@ -33,18 +50,6 @@ pub fn Merger.new(names: [Text], timing: Timing, take ledger: Ledger, now: Now) 
   var merger = Merger { batch: Batch.new(ledger), ledger, pace, checkpoints }
   merger.record(:tolerance(timing.tolerance()))
   merger
-}
-
-// Makes this the race's latest run. Until then it can receive readings, but mustn't advance.
-pub fn Merger.begin(edit self) {
-  claim identical(@batch.before, old @batch.before)
-
-  // A run goes by its own span for repeats, or by none, whatever the last one had.
-  claim @ledger.once_within == old @pace.timing.once_within
-
-  @record(:course(@checkpoints.map(checkpoint => checkpoint.name)))
-  span = @pace.timing.once_within
-  if span != @ledger.once_within { @record(:once_within(span)) }
 }
 
 // Returns the checkpoints whose pipes should be read now.

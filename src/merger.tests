@@ -1,4 +1,4 @@
-import ./helpers { at, begin_run, correction, now_at, reading_event, timing }
+import ./helpers { at, correction, now_at, reading_event, timing }
 import ./pace { Span }
 
 const start = 0
@@ -6,7 +6,7 @@ const half = 1
 const finish = 2
 
 fn three_checkpoints(once_within: Span? = none) -> Merger {
-  begin_run(["start", "half", "finish"], Timing { ..timing, once_within }, Ledger.new(), now_at(0))
+  Merger.new(["start", "half", "finish"], Timing { ..timing, once_within }, Ledger.new(), now_at(0))
 }
 
 fn Merger.send(edit self, checkpoint: Size, bib: Int, time: Int, now: Int) {
@@ -76,17 +76,17 @@ test "a slow clock delays the feed once, and then counts as quiet" {
 test "readings that were held at a restart wait again, and are then published" {
   var before = three_checkpoints()
   before.send(start, bib: 1, time: 5, now: 5)
-  var merger = begin_run(["start", "half"], timing, before.ledger, now_at(500))
+  var merger = Merger.new(["start", "half"], timing, before.ledger, now_at(500))
   expect merger.feed_at(509) == [] and merger.feed_at(510) == [1]
 }
 
 test "a fast clock that's read alone doesn't make the next run's readings late" {
-  var alone = begin_run(["start"], timing, Ledger.new(), now_at(0))
+  var alone = Merger.new(["start"], timing, Ledger.new(), now_at(0))
   alone.send(start, bib: 1, time: 0, now: 0)
   alone.send(start, bib: 2, time: 15, now: 0)
   expect alone.feed_at(0) == [1]
 
-  var merger = begin_run(["start", "half"], timing, alone.ledger, now_at(1))
+  var merger = Merger.new(["start", "half"], timing, alone.ledger, now_at(1))
   merger.send(half, bib: 3, time: 1, now: 1)
   expect merger.feed_at(25) == [3, 2] and merger.late() == []
 }
@@ -145,7 +145,7 @@ test "each reading has its own run's tolerance, or the defaults if that wasn't j
   var ledger = Ledger.new()
   _ = Batch.replay([:course(["start"]), reading_event("start", bib: 1, second: 0)], edit ledger)
   for (max_age, readings) in [(1h, 2), (2h, 0), (3h, 1), (4h, 0)] {
-    var merger = begin_run(["start"], Timing { ..timing, max_age }, ledger, now_at(0))
+    var merger = Merger.new(["start"], Timing { ..timing, max_age }, ledger, now_at(0))
     for bib in 0..readings { merger.send(start, bib, time: 0, now: 0) }
     ledger = merger.ledger
   }
@@ -367,7 +367,7 @@ test "each reading is published in the very second that the rules say" (
         earlier_late.append(merger.numbered_late())
         span = span_choice.map(choice => spans[choice])
         options = Timing { ..timing, once_within: span.map(Duration.from_seconds) }
-        merger = begin_run(names[..last + 1], options, merger.ledger, now_at(now))
+        merger = Merger.new(names[..last + 1], options, merger.ledger, now_at(now))
         model.restart(last + 1, span, now)
       }
       :correct(position, choice) => {

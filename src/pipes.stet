@@ -10,7 +10,11 @@ import ./session { Input, Inputs }
 // How often to look for a pipe that has been removed or replaced.
 const check_interval = 1s
 
-pub type Pipes { pipes: List<Pipe>, next_check: MonotonicTime }
+pub type Pipes {
+  pipes: List<Pipe>,
+  next_check: MonotonicTime,
+  is_abandoned: Bool = false,  // The start has failed, so they're only read until they're closed.
+}
 
 type Pipe {
   path: Path,
@@ -74,10 +78,7 @@ pub fn Pipes.open(edit self, all: [Found]) {
   }
 }
 
-// For a start that has failed, and won't try any pipe again.
-pub fn Pipes.silence_warnings(edit self) {
-  for edit pipe in @pipes { pipe.has_warned = true }
-}
+pub fn Pipes.abandon(edit self) { @is_abandoned = true }
 
 pub Pipes is Inputs {
   fn count(self) -> Size { @pipes.size }
@@ -162,6 +163,7 @@ fn Pipes.follow_name(edit self, checkpoint: Size) -> Input {
 fn Pipes.reopen(edit self, checkpoint: Size) -> Reader? {
   @pipes[checkpoint].has_lost_name = false  // If this fails, the next check asks for another try.
   reader = Reader.open(@find_again(checkpoint)) catch e {
+    if @is_abandoned { return none }  // It won't be tried again, and the start reports the cause.
     if not replace(edit @pipes[checkpoint].has_warned, true) {
       Log.line("marathon: {e}. It will be tried again every second")
     }

@@ -127,6 +127,10 @@ fn set_aside_unread(folder: Path, edit log: io.Appender, end: Size) {
   log.cut_to(end)
 }
 
+// A commit needs a spare file descriptor. This fails if there's none, but unlike a failed commit,
+// it leaves the Race usable. The only way to find out is to open a file.
+pub fn Race.check_can_commit(self) { _ = io.open("{@folder}/journal") }
+
 // After a failure, drop the Race and open it again.
 pub fn Race.commit(edit self, batch: Batch) {
   // Each batch follows on from the last, so a replay starts it where the run did.

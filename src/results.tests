@@ -1,8 +1,9 @@
 import ./clocks { Tolerance }
 import ./events { Event }
-import ./helpers { Mat, at, begin_run, correction, now_at, reading_event }
+import ./helpers { Mat, at, correction, now_at, reading_event }
 import ./ledger { Arrival, Ledger }
 import ./lines { Reading }
+import ./merger { Merger }
 import ./pace { Span, Timing }
 
 // Returns the rows of the results, without the header, and with just the hours and minutes of each
@@ -154,7 +155,7 @@ test "whatever its steady error, a clock's finishers are placed in the order tha
   error: ErrorChoice,
 ) {
   timing = Timing { wait: 10s, max_lag: 1m, max_ahead: 1m, max_age: 24h }
-  var merger = begin_run(["start", "half", "finish"], timing, Ledger.new(), now_at(0))
+  var merger = Merger.new(["start", "half", "finish"], timing, Ledger.new(), now_at(0))
   var second = 0, backlog = ""
   for i, (gap, is_sent_at_once) in finishers {
     second += 1 + gap * 10
@@ -345,7 +346,7 @@ fn rows_of_race(
 ) -> List<Text> {
   names: List<Text> = ["start", "half", "finish"]
   usual = Timing { wait: 10s, max_lag: 1m, max_ahead: 1m, max_age: 24h, once_within }
-  var merger = begin_run(names, usual, Ledger.new(), now_at(0))
+  var merger = Merger.new(names, usual, Ledger.new(), now_at(0))
   var history = List<Event>(), second = 0
   for id, happening in happenings {
     next = merger.ledger.count + 1
@@ -360,7 +361,7 @@ fn rows_of_race(
       :restart(is_strict) => {
         history.extend(merger.batch.events)
         timing = if is_strict { Timing { ..usual, max_ahead: 0s, max_age: 2m } } else { usual }
-        merger = begin_run(names, timing, merger.ledger, now_at(second))
+        merger = Merger.new(names, timing, merger.ledger, now_at(second))
       }
     }
 
@@ -508,7 +509,7 @@ type Step =
 // there only uses up a number.
 fn history_with_copies(steps: [Step], copy_pipe: fn(Mat) -> Size) -> List<Event> {
   timing = Timing { wait: 10s, max_lag: 1m, max_ahead: 1m, max_age: 2m }
-  var merger = begin_run(["start", "half", "finish", "nowhere"], timing, Ledger.new(), now_at(0))
+  var merger = Merger.new(["start", "half", "finish", "nowhere"], timing, Ledger.new(), now_at(0))
   var lines = List<(Mat, Text)>(), second = 0
   for id, step in steps {
     match step {

@@ -1,7 +1,8 @@
 // A running merger. Each round reads a share of every pipe, publishes what's due, and commits.
 import tasks
+import ./ledger { Ledger }
 import ./merger { Merger }
-import ./pace { Now }
+import ./pace { Now, Timing }
 import ./race { Race }
 import ./requests { Inbox, Request }
 import ./warnings { Warnings }
@@ -45,27 +46,47 @@ pub type Session { race: Race, pub readonly merger: Merger, warnings: Warnings, 
 // The merger's batch starts where the journal ends. Only a failed commit breaks this.
 pub spec fn Session.is_in_step(self) -> Bool { identical(@merger.batch.before, @race.ledger) }
 
-pub fn Session.new(take race: Race, take merger: Merger) -> Session {
+fn Session.new(take race: Race, take merger: Merger) -> Session {
   Session { inbox: Inbox.new(race.folder), race, merger, warnings: Warnings.new() }
 }
 
-// Journals the run's course and span, which `finish` goes by even if the run is then killed.
-pub fn Session.begin(edit self) {
-  proved require @is_in_step()
-  claim if succeeds { @is_in_step() and @merger.batch.events.is_empty() }
-  claim @merger.ledger.once_within == (old @merger).pace.timing.once_within
+// Journals the run's course and options, which `finish` goes by even if the run is then killed.
+pub fn Session.begin(
+  take race: Race,
+  take ledger: Ledger,
+  names: [Text],
+  timing: Timing,
+) -> Session {
+  proved require identical(race.ledger, ledger)
+  claim if succeeds {
+    result.is_in_step() and result.merger.batch.events.is_empty()
+  }
 
-  @merger.begin()
-  tasks.uncanceled(forever, () => @commit())
+  claim if succeeds { result.merger.ledger.once_within == timing.once_within }
+
+  var session = Session.new(race, Merger.new(names, timing, ledger, now()))
+  tasks.uncanceled(forever, () => session.commit())
+  session
 }
 
-// Journals what was sent to a run that can't begin. The next run or `finish` publishes it.
-pub fn Session.abandon(edit self, edit inputs: any Inputs) {
-  proved require @is_in_step()
+// Journals what was sent to the pipes of a start that has failed, and closes them. The next run or
+// `finish` publishes it.
+pub fn salvage(
+  take race: Race,
+  take ledger: Ledger,
+  names: [Text],
+  timing: Timing,
+  edit inputs: any Inputs,
+) {
+  proved require identical(race.ledger, ledger)
 
+  // A failed start isn't a run, and publishes nothing.
+  claim Merger.new never called and Merger.advance never called
+
+  var session = Session.new(race, Merger.receiver(names, timing, ledger, now()))
   tasks.uncanceled(forever, () => {
     _ = tasks.sleep(time_to_send)
-    @empty_and_close_all(edit inputs)
+    session.empty_and_close_all(edit inputs)
   }) catch e {
     Log.line("marathon: what was sent to the pipes may have been lost: {e}")
   }

@@ -65,10 +65,8 @@ fn merge(
   {
     (race, ledger) = Race.open("race")
     options = Timing { ..timing, wait: 200ms, once_within }
-    merger = Merger.new(["start", "finish"], options, ledger, now())
     var pipes = ScriptedPipes { pipes: [start, finish] }
-    var session = Session.new(race, merger)
-    session.begin()
+    var session = Session.begin(race, ledger, ["start", "finish"], options)
     tasks.limit_waits(lasts, () => session.run(edit pipes))
     0
   } catch _ {
@@ -81,13 +79,12 @@ fn fail_to_start() -> u8 {
   {
     (race, ledger) = Race.open("race")
     options = Timing { ..timing, wait: 0s, max_age: 2h, once_within: 5s }
-    var session = Session.new(race, Merger.new(["start", "stray"], options, ledger, now()))
     inputs = [reading(1, 90m), reading(1, 90m), reading(2, 3h), text("2027")]
     var pipes = ScriptedPipes {
       pipes: [ScriptedPipe { inputs, is_empty_until: Clock.now() + 50ms }],
     }
 
-    session.abandon(edit pipes)
+    salvage(race, ledger, ["start", "stray"], options, edit pipes)
     0
   } catch _ {
     1
@@ -394,8 +391,7 @@ test "however and whenever a file is spoiled, it soon has its own lines, and a w
   })
 
   (race, ledger) = Race.open("race")
-  var session = Session.new(race, Merger.new(["start"], timing, ledger, now()))
-  session.begin()
+  var session = Session.begin(race, ledger, ["start"], timing)
   var pipes = ScriptedPipes { pipes: [ScriptedPipe { inputs }] }
   tasks.cancel_when(
     () => session.run(edit pipes),
