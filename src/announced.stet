@@ -2,7 +2,7 @@
 // kept whatever the present one's is, and nothing is forgotten.
 import ./ledger { Entry }
 import ./lines { Bib }
-import ./pace { Span }
+import ./spans { Span }
 
 pub type Announced {
   latest: Map<Text, Map<Bib, Moment>> = Map(),

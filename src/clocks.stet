@@ -2,7 +2,7 @@
 // run let a clock be.
 import bytes { Bytes }
 import ./ledger { LateReason }
-import ./pace { Span }
+import ./spans { Span, span_text }
 
 // How far a reading's time may be ahead of the merger's clock, and how far behind.
 pub data Tolerance { max_ahead: Span, max_age: Span }
@@ -40,13 +40,6 @@ pub fn Correction.covers(self, checkpoint: Str, number: Int) -> Bool {
 
 pub fn Correction.line(self) -> Text {
   "{@checkpoint} {@direction.name} {span_text(@span)} from #{@from}"
-}
-
-// As in 2:09:05.250.
-pub fn span_text(span: Span) -> Text {
-  ms = span.ms()
-  seconds = ms / 1000
-  "{seconds / 3600}:{(seconds / 60 % 60).zero_pad(2)}:{(seconds % 60).zero_pad(2)}.{(ms % 1000).zero_pad(3)}"
 }
 
 pub type Refusal = unknown_checkpoint(Text) | beyond_next_number(Int)

@@ -1,4 +1,11 @@
-import ./helpers { at, correction }
+import ./helpers { at, correction, test_options }
+
+test "a clock is wrong only beyond the limits" {
+  expect test_options.tolerance().clock_fault(at(15), at(0)) is none
+  expect test_options.tolerance().clock_fault(at(15) + 1us, at(0)) == :clock_ahead
+  expect test_options.tolerance().clock_fault(at(-3600), at(0)) is none
+  expect test_options.tolerance().clock_fault(at(-3600) - 1us, at(0)) == :clock_behind
+}
 
 fn clocks_with(corrections: [Correction]) -> Clocks {
   var clocks = Clocks.new()

@@ -3,7 +3,7 @@
 import ./clocks { Correction, Tolerance }
 import ./ledger { Arrival, Entry, Late, LateReason, Ledger, Turns }
 import ./lines { Scrap }
-import ./pace { Span }
+import ./spans { Span }
 
 pub type Event =
   | course(List<Text>)  // A run has begun, with these checkpoints.

@@ -3,11 +3,12 @@ import ./clocks { Correction, ReadingNumber }
 import ./events { Event }
 import ./ledger { Arrival }
 import ./lines { Bib, Reading }
-import ./pace { Now, Timing }
+import ./options { Options }
+import ./pace { Now }
 
 pub type Mat = start | half | finish
 
-pub const timing = Timing { wait: 10s, max_lag: 20s, max_ahead: 15s, max_age: 1h }
+pub const test_options = Options { wait: 10s, max_lag: 20s, max_ahead: 15s, max_age: 1h }
 
 // The gun is at 2027-03-01T09:00:00Z, when a test's simulated clock starts.
 pub fn at(second: Int) -> Moment { Moment.from_seconds(1_803_891_600 + second) }

@@ -3,7 +3,7 @@
 import ./announced { Announced, is_repeat_of }
 import ./clocks { Clocks, Correction, Tolerance }
 import ./lines { Reading }
-import ./pace { Span }
+import ./spans { Span }
 
 pub data Arrival {
   checkpoint: Text,

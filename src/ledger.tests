@@ -1,4 +1,5 @@
 import ./helpers { at }
+import ./spans { Span }
 
 fn arrival(second: Int) -> Arrival {
   Arrival { checkpoint: "10k", reading: Reading { time: at(second), bib: 7 }, received: at(0) }

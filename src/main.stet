@@ -13,30 +13,21 @@ import ./clocks { Correction, Direction, ReadingNumber, Refusal }
 import ./corrections
 import ./finish
 import ./outbox { Outbox, Unsent }
-import ./pace { Span, Timing }
+import ./options { Options }
 import ./pipes { Pipes }
 import ./race { Race }
 import ./session { Session }
 import ./start
+import ./spans { Span }
 
 // Merges the readings from a race's checkpoints into one feed, in time order.
 type Command =
-  | run(race: cli.File, pipes: PipeFiles, Run)  // read the pipes, in course order, until stopped
+  | run(race: cli.File, pipes: Files, Options)  // read the pipes, in course order, until stopped
   | finish(race: cli.File, Finish)  // publish what's still held, and save RACE/results.csv
   | correct(race: cli.File, checkpoint: Text, Correct)  // say how wrong a checkpoint's clock is
   | corrections(race: cli.File)  // list the corrections, in the order that they were given
 
 Command is cli.Cli
-
-data Run {
-  wait: Span = 10s,           // how long to hold a reading for a quiet checkpoint
-  max_lag: Span = 1m,         // how much longer to hold it for one that's sending, but is behind
-  max_ahead: Span = 1m,       // a time that's further ahead of this machine's is from a bad clock
-  max_age: Span = 24h,        // and so is a time that's further behind
-  once_within: Span? = none,  // don't announce a bib again at one checkpoint until this has gone by
-}
-
-Run is cli.Cli { once_within as "--once-within SPAN" }
 
 data Finish {
   gun: time.Timestamp?,  // when the race began, in RFC 3339. Earlier readings give no time or place
@@ -56,7 +47,7 @@ Correct is cli.Cli {
   fast as "--fast SPAN", slow as "--slow SPAN", from as "--from N"
 }
 
-type PipeFiles = List<cli.File> where it.size > 0
+type Files = List<cli.File> where it.size > 0
 
 // The time that a stop gets to empty the pipes and sync.
 const stop_grace = 30s
@@ -85,7 +76,7 @@ fn checkpoint_names(paths: [Path]) -> List<Text> {
   names
 }
 
-fn merge(folder: Path, paths: [Path], names: [Text], timing: Timing) {
+fn merge(folder: Path, paths: [Path], names: [Text], options: Options) {
   // A start that's refused for a name has opened no pipe, so writers that were waiting still are.
   claim before Exec.open_stream(_, _) { pipes.find_all returned _ }
 
@@ -101,21 +92,19 @@ fn merge(folder: Path, paths: [Path], names: [Text], timing: Timing) {
     }
   }
 
-  var (running, inputs) = start.begin_run(folder, paths, names, timing)
+  var (running, inputs) = start.begin_run(folder, paths, names, options)
   Log.line("marathon: started. Readings journaled so far: {running.merger.ledger.count}")
   running.run(edit inputs)
   held = running.merger.ledger.held.size
   Log.line("marathon: stopped. Readings held for the next run or finish: {held}")
 }
 
-fn run(folder: Path, paths: [Path], options: Run) -> u8 {
+fn run(folder: Path, paths: [Path], options: Options) -> u8 {
   names = checkpoint_names(paths) catch e { return cli.report(e) }
-  Run { wait, max_lag, max_ahead, max_age, once_within } = options
-  timing = Timing { wait, max_lag, max_ahead, max_age, once_within }
   (exit_code, _) = sockets.until_signal([:int, :term, :hup], stop_grace, () => {
     // No reading waits for a warning to be read.
     with Log, Unsent = Outbox.new() {
-      outbox.keep_sending(() => merge(folder, paths, names, timing))
+      outbox.keep_sending(() => merge(folder, paths, names, options))
     } catch e {
       return io.report(1, "marathon: {e}")
     }

@@ -29,9 +29,9 @@ test "a bad command line is refused" with scenarios {
   })
 }
 
-expect Run {} == Run { wait: 10s, max_lag: 1m, max_ahead: 1m, max_age: 24h }  // As README.md says.
-
-expect Run {}.once_within is none
+// As README.md says.
+expect Options {} == Options { wait: 10s, max_lag: 1m, max_ahead: 1m, max_age: 24h }
+expect Options {}.once_within is none
 
 test "a span for repeats that's missing, negative or unreadable changes nothing" with scenarios {
   with_tool(() => {
@@ -316,9 +316,7 @@ fn journal_run(lines: [Sent], names: List<Text> = ["start", "half", "finish"]) {
   main_host().run_function(() => {
     {
       var (race, ledger) = Race.open("race")
-      Run { wait, max_lag, max_ahead, max_age, .. } = Run {}
-      timing = Timing { wait, max_lag, max_ahead, max_age }
-      var running = Merger.new(names, timing, ledger, session.now())
+      var running = Merger.new(names, Options {}, ledger, session.now())
       for line in lines {
         pipe = names.find(line.checkpoint) else panic("the run has no such pipe")
         now = Now { wall: line.time + line.delay, steady: Clock.monotonic() }

@@ -1,17 +1,19 @@
 // The merger's rules, with no files or pipes: bytes and the time go in, and batches come out.
 import ./allowance { Allowance }
 import ./batch { Batch }
-import ./clocks { Correction }
+import ./clocks { Correction, Tolerance }
 import ./events { Event, ReceivedScrap }
 import ./ledger { Arrival, Ledger }
 import ./lines { Message, Reading, Splitter }
-import ./pace { Now, Pace, Timing, distant_past }
+import ./options { Options }
+import ./pace { Now, Pace, distant_past }
 
 type Checkpoint { name: Text, splitter: Splitter, allowance: Allowance }
 
 pub type Merger {
   pub readonly ledger: Ledger,
   pub readonly pace: Pace,
+  pub readonly tolerance: Tolerance,
   pub readonly batch: Batch,  // what has happened since the last one was taken
   checkpoints: List<Checkpoint>,
 }
@@ -19,36 +21,37 @@ pub type Merger {
 
 // Begins the race's latest run, and records its course and options. `ledger` is what earlier runs
 // left. The readings that it holds start their waits again.
-pub fn Merger.new(names: [Text], timing: Timing, take ledger: Ledger, now: Now) -> Merger {
+pub fn Merger.new(names: [Text], options: Options, take ledger: Ledger, now: Now) -> Merger {
   claim identical(result.batch.before, old ledger)
-  claim result.pace.timing == timing
+  claim result.goes_by(options)
 
   // A run goes by its own span for repeats, or by none, whatever the last one had.
-  claim result.ledger.once_within == timing.once_within
+  claim result.ledger.once_within == options.once_within
 
-  var merger = Merger.receiver(names, timing, ledger, now)
+  var merger = Merger.receiver(names, options, ledger, now)
   for entry in merger.ledger.held.unordered() { merger.pace.start_wait(entry.time(), now) }
   merger.record(:course(names))
-  span = timing.once_within
+  span = options.once_within
   if span != merger.ledger.once_within { merger.record(:once_within(span)) }
   merger
 }
 
 // Returns a merger that only records what its readings are judged by, and so doesn't count as a
 // run. That's all that a failed start needs.
-pub fn Merger.receiver(names: [Text], timing: Timing, take ledger: Ledger, now: Now) -> Merger {
+pub fn Merger.receiver(names: [Text], options: Options, take ledger: Ledger, now: Now) -> Merger {
   claim identical(result.batch.before, old ledger)
-  claim result.pace.timing == timing
+  claim result.goes_by(options)
 
-  pace = Pace.new(timing, names.size, now)
+  tolerance = options.tolerance()
+  pace = Pace.new(options.wait, options.max_lag, names.size, now)
   checkpoints = names.map(name => Checkpoint {
     name,
     splitter: Splitter.new(),
     allowance: Allowance.new(now.steady),
   })
 
-  var merger = Merger { batch: Batch.new(ledger), ledger, pace, checkpoints }
-  merger.record(:tolerance(timing.tolerance()))
+  var merger = Merger { batch: Batch.new(ledger), ledger, pace, tolerance, checkpoints }
+  merger.record(:tolerance(tolerance))
   merger
 }
 
@@ -94,6 +97,7 @@ pub fn Merger.receive(edit self, checkpoint: Size, bytes: [u8], now: Now) {
 pub fn Merger.hang_up(edit self, checkpoint: Size, now: Now) {
   // What a writer leaves unfinished is never a reading.
   claim identical(@ledger, old @ledger) and identical(@pace, old @pace)
+  claim @tolerance == old @tolerance
 
   // Nor does it cost another checkpoint its allowance or its unfinished line.
   claim @leaves_others_alone(old self, checkpoint)
@@ -133,7 +137,7 @@ pub fn Merger.advance(edit self, now: Now) {
   // is in order and arrives within the wait.
   claim if @ledger.published != old @ledger.published and @ledger.published is some(last) {
     every progress in @pace.checkpoints {
-      last <= progress.reached or last <= now.wall - @pace.timing.wait
+      last <= progress.reached or last <= now.wall - @pace.wait
     }
   }
 
@@ -147,6 +151,11 @@ pub fn Merger.advance(edit self, now: Now) {
 }
 
 pub fn Merger.take_batch(edit self) -> Batch { replace(edit @batch, Batch.new(@ledger)) }
+
+spec fn Merger.goes_by(self, options: Options) -> Bool {
+  (@pace.wait, @pace.max_lag) == (options.wait, options.max_lag)
+    and (@tolerance.max_ahead, @tolerance.max_age) == (options.max_ahead, options.max_age)
+}
 
 spec fn Merger.leaves_others_alone(self, before: Merger, checkpoint: Size) -> Bool {
   @checkpoints.size == before.checkpoints.size
@@ -173,8 +182,10 @@ fn Merger.handle(edit self, checkpoint: Size, message: Message, now: Now) {
   // A time from a wrong clock has no say in when anything is published.
   claim if message is :reading(Reading { time: stamp, .. }) | :heartbeat(stamp) {
     time = (old self).corrected(checkpoint, stamp)
-    if time - now.wall > @pace.timing.max_ahead or now.wall - time > @pace.timing.max_age {
-      identical(@pace, old @pace) and identical(@ledger.held, old @ledger.held)
+    if time - now.wall > @tolerance.max_ahead or now.wall - time > @tolerance.max_age {
+      identical(@pace, old @pace)
+        and @tolerance == old @tolerance
+        and identical(@ledger.held, old @ledger.held)
     }
   }
 
@@ -194,7 +205,7 @@ fn Merger.handle(edit self, checkpoint: Size, message: Message, now: Now) {
   // A reading with a believable time isn't late unless the feed has already passed it.
   claim if message is :reading(sent) {
     time = (old self).corrected(checkpoint, sent.time)
-    if now.wall - @pace.timing.max_age <= time <= now.wall + @pace.timing.max_ahead
+    if now.wall - @tolerance.max_age <= time <= now.wall + @tolerance.max_ahead
         and time >= (@ledger.published else time) {
       @batch.output.late.size == old @batch.output.late.size
     }
@@ -212,7 +223,7 @@ fn Merger.handle(edit self, checkpoint: Size, message: Message, now: Now) {
 
       stamp = if reading.time == sent.time { none } else { sent.time }
       arrival = Arrival { checkpoint: name, reading, received: now.wall, stamp }
-      @record(:reading(arrival, @pace.timing.tolerance().clock_fault(reading.time, now.wall)))
+      @record(:reading(arrival, @tolerance.clock_fault(reading.time, now.wall)))
     }
     :heartbeat(stamp) => {
       time = @corrected(checkpoint, stamp)
@@ -230,7 +241,7 @@ fn Merger.corrected(self, checkpoint: Size, stamp: Moment) -> Moment {
 // A checkpoint that sends only what the feed can't use counts as quiet. Otherwise a slow clock
 // would delay every reading for the rest of the race.
 fn Merger.is_usable(self, time: Moment, now: Now) -> Bool {
-  @pace.timing.tolerance().clock_fault(time, now.wall) is none and not @ledger.has_moved_past(time)
+  @tolerance.clock_fault(time, now.wall) is none and not @ledger.has_moved_past(time)
 }
 
 fn Merger.record(edit self, take event: Event) { @batch.record(event, edit @ledger) }

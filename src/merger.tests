@@ -1,12 +1,13 @@
-import ./helpers { at, correction, now_at, reading_event, timing }
-import ./pace { Span }
+import ./helpers { at, correction, now_at, reading_event, test_options }
+import ./spans { Span }
 
 const start = 0
 const half = 1
 const finish = 2
 
 fn three_checkpoints(once_within: Span? = none) -> Merger {
-  Merger.new(["start", "half", "finish"], Timing { ..timing, once_within }, Ledger.new(), now_at(0))
+  options = Options { ..test_options, once_within }
+  Merger.new(["start", "half", "finish"], options, Ledger.new(), now_at(0))
 }
 
 fn Merger.send(edit self, checkpoint: Size, bib: Int, time: Int, now: Int) {
@@ -76,17 +77,17 @@ test "a slow clock delays the feed once, and then counts as quiet" {
 test "readings that were held at a restart wait again, and are then published" {
   var before = three_checkpoints()
   before.send(start, bib: 1, time: 5, now: 5)
-  var merger = Merger.new(["start", "half"], timing, before.ledger, now_at(500))
+  var merger = Merger.new(["start", "half"], test_options, before.ledger, now_at(500))
   expect merger.feed_at(509) == [] and merger.feed_at(510) == [1]
 }
 
 test "a fast clock that's read alone doesn't make the next run's readings late" {
-  var alone = Merger.new(["start"], timing, Ledger.new(), now_at(0))
+  var alone = Merger.new(["start"], test_options, Ledger.new(), now_at(0))
   alone.send(start, bib: 1, time: 0, now: 0)
   alone.send(start, bib: 2, time: 15, now: 0)
   expect alone.feed_at(0) == [1]
 
-  var merger = Merger.new(["start", "half"], timing, alone.ledger, now_at(1))
+  var merger = Merger.new(["start", "half"], test_options, alone.ledger, now_at(1))
   merger.send(half, bib: 3, time: 1, now: 1)
   expect merger.feed_at(25) == [3, 2] and merger.late() == []
 }
@@ -145,7 +146,7 @@ test "each reading has its own run's tolerance, or the defaults if that wasn't j
   var ledger = Ledger.new()
   _ = Batch.replay([:course(["start"]), reading_event("start", bib: 1, second: 0)], edit ledger)
   for (max_age, readings) in [(1h, 2), (2h, 0), (3h, 1), (4h, 0)] {
-    var merger = Merger.new(["start"], Timing { ..timing, max_age }, ledger, now_at(0))
+    var merger = Merger.new(["start"], Options { ..test_options, max_age }, ledger, now_at(0))
     for bib in 0..readings { merger.send(start, bib, time: 0, now: 0) }
     ledger = merger.ledger
   }
@@ -229,8 +230,8 @@ test "whatever one clock says, the others' prompt readings are published in good
   expect sent.all(((bib, _)) => feed.has(bib))
 }
 
-// A slow version of the rules for the feed in NOTES.md, with the test's timing written out. All its
-// times are in seconds.
+// A slow version of the rules for the feed in NOTES.md, with the test's options written out. All
+// its times are in seconds.
 data Sent { number: Int, checkpoint: Size, bib: Int, time: Int, arrived: Int }
 data ModelCheckpoint { times: List<Int> = [], heard: Int }
 
@@ -332,7 +333,7 @@ const clock_errors = [0, -1, -2, -5, -11, -25, -40, 3, 15, 16, -3600, -3601]
 // There are few, so that they repeat.
 type Runner = Int where 0 <= it <= 1
 type SpanChoice = Int where 0 <= it <= 4
-const spans = [0, 1, 2, 5, 1000]
+const span_seconds = [0, 1, 2, 5, 1000]
 
 type Action =
   | pause(Pause)
@@ -344,7 +345,7 @@ test "each reading is published in the very second that the rules say" (
   actions: List<Action>,
   first_choice: SpanChoice?,
 ) {
-  first_span = first_choice.map(choice => spans[choice])
+  first_span = first_choice.map(choice => span_seconds[choice])
   var merger = three_checkpoints(first_span.map(Duration.from_seconds)), model = Model {}, now = 0
   var earlier_feed = List<(Int, Int)>(), earlier_late = List<Text>()
   names: List<Text> = ["start", "half", "finish"]
@@ -365,8 +366,8 @@ test "each reading is published in the very second that the rules say" (
       :restart(last, span_choice) => {
         earlier_feed.append(merger.numbered_feed_at(now))
         earlier_late.append(merger.numbered_late())
-        span = span_choice.map(choice => spans[choice])
-        options = Timing { ..timing, once_within: span.map(Duration.from_seconds) }
+        span = span_choice.map(choice => span_seconds[choice])
+        options = Options { ..test_options, once_within: span.map(Duration.from_seconds) }
         merger = Merger.new(names[..last + 1], options, merger.ledger, now_at(now))
         model.restart(last + 1, span, now)
       }

@@ -1,25 +1,11 @@
-// Decides which clocks to believe, and how far the feed may go.
-import ./clocks { Tolerance }
-
-pub type Span = Duration where it >= 0s, "can't be negative"
-
-pub data Timing {
-  wait: Span,                 // how long to hold a reading for a checkpoint that's quiet
-  max_lag: Span,              // how much longer to hold it for one that's sending, but is behind
-  max_ahead: Span,            // how far a reading's time may be ahead of the merger's clock
-  max_age: Span,              // how far it may be behind
-  once_within: Span? = none,  // how long after its line in the feed a crossing may be read again
-}
+// Decides how far the feed may go, from the checkpoints' progress and the readings' waits.
+import ./spans { Span }
 
 // Waits are measured by the steady clock, so setting the machine's date can't shorten them.
 pub data Now { wall: Moment, steady: MonotonicTime }
 
 // This is 13,000 years before any time that a checkpoint can send.
 pub const distant_past = Moment.from_seconds(-500_000_000_000)
-
-pub fn Timing.tolerance(self) -> Tolerance {
-  Tolerance { max_ahead: @max_ahead, max_age: @max_age }
-}
 
 // One reading's wait, which runs from its arrival or its own time, whichever is later.
 data Wait { time: Moment, arrived: MonotonicTime }
@@ -79,22 +65,24 @@ fn Waits.advance(edit self, now: Now) {
 pub data Progress { reached: Moment, heard: MonotonicTime }
 
 pub type Pace {
-  pub readonly timing: Timing,
+  pub readonly wait: Span,     // how long to hold a reading for a checkpoint that's quiet
+  pub readonly max_lag: Span,  // how much longer to hold it for one that's sending, but is behind
   pub readonly checkpoints: List<Progress>,
   waited: Waits,
   overdue: Waits,
 }
 
 // Every checkpoint starts as if it had just been heard, so that each gets a wait to connect in.
-pub fn Pace.new(timing: Timing, checkpoint_count: Size, now: Now) -> Pace {
+pub fn Pace.new(wait: Span, max_lag: Span, checkpoint_count: Size, now: Now) -> Pace {
   Pace {
-    timing,
+    wait,
+    max_lag,
     checkpoints: List.filled(checkpoint_count, Progress {
       reached: distant_past,
       heard: now.steady,
     }),
-    waited: Waits { length: timing.wait },
-    overdue: Waits { length: timing.wait + timing.max_lag },
+    waited: Waits { length: wait },
+    overdue: Waits { length: wait + max_lag },
   }
 }
 
@@ -123,18 +111,16 @@ pub fn Pace.start_wait(edit self, time: Moment, now: Now) {
 // Returns the time up to which readings may be published now.
 pub fn Pace.horizon(edit self, now: Now) -> Moment {
   require @checkpoints.size > 0
-  claim @checkpoints == old @checkpoints and @timing == old @timing
+  claim @checkpoints == old @checkpoints and @wait == old @wait and @max_lag == old @max_lag
 
   // Whatever the others have sent, the feed only leaves a checkpoint behind at times that are a
   // whole wait ago. So no other clock can make a prompt reading late.
-  claim every progress in @checkpoints {
-    result <= progress.reached or result <= now.wall - @timing.wait
-  }
+  claim every progress in @checkpoints { result <= progress.reached or result <= now.wall - @wait }
 
   // A checkpoint that's still sending gets the longer wait.
   claim every progress in @checkpoints {
-    if now.steady - progress.heard < @timing.wait {
-      result <= progress.reached or result <= now.wall - @timing.wait - @timing.max_lag
+    if now.steady - progress.heard < @wait {
+      result <= progress.reached or result <= now.wall - @wait - @max_lag
     }
   }
 
@@ -151,10 +137,10 @@ pub fn Pace.horizon(edit self, now: Now) -> Moment {
   @overdue.advance(now)
 
   // The merger's clock may have been set back since those waits ended.
-  waited = min(@waited.latest, now.wall - @timing.wait)
-  overdue = min(@overdue.latest, now.wall - @timing.wait - @timing.max_lag)
+  waited = min(@waited.latest, now.wall - @wait)
+  overdue = min(@overdue.latest, now.wall - @wait - @max_lag)
   limits = @checkpoints.map(progress => {
-    is_quiet = now.steady - progress.heard >= @timing.wait
+    is_quiet = now.steady - progress.heard >= @wait
     max(progress.reached, if is_quiet { waited } else { overdue })
   })
 

@@ -1,4 +1,4 @@
-import ./helpers { at, now_at, timing }
+import ./helpers { at, now_at, test_options }
 
 fn Pace.read(edit self, checkpoint: Size, time: Int, arrives: Int) {
   @hear(checkpoint, at(time), now_at(arrives))
@@ -7,13 +7,8 @@ fn Pace.read(edit self, checkpoint: Size, time: Int, arrives: Int) {
 
 fn Pace.allows(edit self, time: Int, now: Int) -> Bool { at(time) <= @horizon(now_at(now)) }
 
-fn two_checkpoints() -> Pace { Pace.new(timing, 2, now_at(0)) }
-
-test "a clock is wrong only beyond the limits" {
-  expect timing.tolerance().clock_fault(at(15), at(0)) is none
-  expect timing.tolerance().clock_fault(at(15) + 1us, at(0)) == :clock_ahead
-  expect timing.tolerance().clock_fault(at(-3600), at(0)) is none
-  expect timing.tolerance().clock_fault(at(-3600) - 1us, at(0)) == :clock_behind
+fn two_checkpoints() -> Pace {
+  Pace.new(test_options.wait, test_options.max_lag, 2, now_at(0))
 }
 
 test "a reading goes as soon as the other checkpoint has passed it" {

@@ -4,7 +4,8 @@ import ./helpers { Mat, at, correction, now_at, reading_event }
 import ./ledger { Arrival, Ledger }
 import ./lines { Reading }
 import ./merger { Merger }
-import ./pace { Span, Timing }
+import ./options { Options }
+import ./spans { Span }
 
 // Returns the rows of the results, without the header, and with just the hours and minutes of each
 // time of day.
@@ -154,8 +155,7 @@ test "whatever its steady error, a clock's finishers are placed in the order tha
   finishers: List<(Small, Bool)>,
   error: ErrorChoice,
 ) {
-  timing = Timing { wait: 10s, max_lag: 1m, max_ahead: 1m, max_age: 24h }
-  var merger = Merger.new(["start", "half", "finish"], timing, Ledger.new(), now_at(0))
+  var merger = Merger.new(["start", "half", "finish"], Options {}, Ledger.new(), now_at(0))
   var second = 0, backlog = ""
   for i, (gap, is_sent_at_once) in finishers {
     second += 1 + gap * 10
@@ -345,7 +345,7 @@ fn rows_of_race(
   once_within: Span? = none,
 ) -> List<Text> {
   names: List<Text> = ["start", "half", "finish"]
-  usual = Timing { wait: 10s, max_lag: 1m, max_ahead: 1m, max_age: 24h, once_within }
+  usual = Options { once_within }
   var merger = Merger.new(names, usual, Ledger.new(), now_at(0))
   var history = List<Event>(), second = 0
   for id, happening in happenings {
@@ -360,8 +360,8 @@ fn rows_of_race(
         merger.correct(correction(mat.name, clock_errors[error], max(next - reaches_back, 1), id))
       :restart(is_strict) => {
         history.extend(merger.batch.events)
-        timing = if is_strict { Timing { ..usual, max_ahead: 0s, max_age: 2m } } else { usual }
-        merger = Merger.new(names, timing, merger.ledger, now_at(second))
+        options = if is_strict { Options { ..usual, max_ahead: 0s, max_age: 2m } } else { usual }
+        merger = Merger.new(names, options, merger.ledger, now_at(second))
       }
     }
 
@@ -508,8 +508,8 @@ type Step =
 // A copy's pipe is given by `copy_pipe`. The fourth pipe is off the course, so a line that's sent
 // there only uses up a number.
 fn history_with_copies(steps: [Step], copy_pipe: fn(Mat) -> Size) -> List<Event> {
-  timing = Timing { wait: 10s, max_lag: 1m, max_ahead: 1m, max_age: 2m }
-  var merger = Merger.new(["start", "half", "finish", "nowhere"], timing, Ledger.new(), now_at(0))
+  options = Options { max_age: 2m }
+  var merger = Merger.new(["start", "half", "finish", "nowhere"], options, Ledger.new(), now_at(0))
   var lines = List<(Mat, Text)>(), second = 0
   for id, step in steps {
     match step {

@@ -2,7 +2,8 @@
 import tasks
 import ./ledger { Ledger }
 import ./merger { Merger }
-import ./pace { Now, Timing }
+import ./options { Options }
+import ./pace { Now }
 import ./race { Race }
 import ./requests { Inbox, Request }
 import ./warnings { Warnings }
@@ -55,16 +56,16 @@ pub fn Session.begin(
   take race: Race,
   take ledger: Ledger,
   names: [Text],
-  timing: Timing,
+  options: Options,
 ) -> Session {
   proved require identical(race.ledger, ledger)
   claim if succeeds {
     result.is_in_step() and result.merger.batch.events.is_empty()
   }
 
-  claim if succeeds { result.merger.ledger.once_within == timing.once_within }
+  claim if succeeds { result.merger.ledger.once_within == options.once_within }
 
-  var session = Session.new(race, Merger.new(names, timing, ledger, now()))
+  var session = Session.new(race, Merger.new(names, options, ledger, now()))
   tasks.uncanceled(forever, () => session.commit())
   session
 }
@@ -75,7 +76,7 @@ pub fn salvage(
   take race: Race,
   take ledger: Ledger,
   names: [Text],
-  timing: Timing,
+  options: Options,
   edit inputs: any Inputs,
 ) {
   proved require identical(race.ledger, ledger)
@@ -83,7 +84,7 @@ pub fn salvage(
   // A failed start isn't a run, and publishes nothing.
   claim Merger.new never called and Merger.advance never called
 
-  var session = Session.new(race, Merger.receiver(names, timing, ledger, now()))
+  var session = Session.new(race, Merger.receiver(names, options, ledger, now()))
   tasks.uncanceled(forever, () => {
     _ = tasks.sleep(time_to_send)
     session.empty_and_close_all(edit inputs)

@@ -7,11 +7,12 @@ import ./batch { Batch }
 import ./corrections
 import ./events { OutputFile }
 import ./finish
-import ./helpers { correction, timing }
+import ./helpers { correction, test_options }
 import ./journal
 import ./ledger { Ledger }
-import ./pace { Span, Timing }
+import ./options { Options }
 import ./requests { Request }
+import ./spans { Span }
 
 // Each pipe gives its inputs in turn, one for each read. A flood repeats them forever.
 data ScriptedPipe {
@@ -64,7 +65,7 @@ fn merge(
 ) -> u8 {
   {
     (race, ledger) = Race.open("race")
-    options = Timing { ..timing, wait: 200ms, once_within }
+    options = Options { ..test_options, wait: 200ms, once_within }
     var pipes = ScriptedPipes { pipes: [start, finish] }
     var session = Session.begin(race, ledger, ["start", "finish"], options)
     tasks.limit_waits(lasts, () => session.run(edit pipes))
@@ -78,7 +79,7 @@ fn merge(
 fn fail_to_start() -> u8 {
   {
     (race, ledger) = Race.open("race")
-    options = Timing { ..timing, wait: 0s, max_age: 2h, once_within: 5s }
+    options = Options { ..test_options, wait: 0s, max_age: 2h, once_within: 5s }
     inputs = [reading(1, 90m), reading(1, 90m), reading(2, 3h), text("2027")]
     var pipes = ScriptedPipes {
       pipes: [ScriptedPipe { inputs, is_empty_until: Clock.now() + 50ms }],
@@ -391,7 +392,7 @@ test "however and whenever a file is spoiled, it soon has its own lines, and a w
   })
 
   (race, ledger) = Race.open("race")
-  var session = Session.begin(race, ledger, ["start"], timing)
+  var session = Session.begin(race, ledger, ["start"], test_options)
   var pipes = ScriptedPipes { pipes: [ScriptedPipe { inputs }] }
   tasks.cancel_when(
     () => session.run(edit pipes),

@@ -1,6 +1,6 @@
 // The text of results.csv. No name or note has a comma, so nothing is quoted.
-import /src/clocks { span_text }
 import ./rows { Row, places }
+import /src/spans { span_text }
 
 pub fn text(course: [Text], ordered: [Row]) -> Text {
   header: List<Text> = ["place", "bib", "elapsed"]
