@@ -7,7 +7,7 @@ import ./spans { Span }
 
 pub type Event =
   | course(List<Text>)  // A run has begun, with these checkpoints.
-  | reading(Arrival, refusal: LateReason?)
+  | reading(Arrival, clock_fault: LateReason?)
   | scrap(ReceivedScrap)
   | publish(through: Moment)
   | give_up  // The race was finished, so what's still held goes to the late file.
@@ -83,7 +83,7 @@ pub fn Event.apply(self, edit ledger: Ledger, edit output: Output) {
       ledger.add_checkpoints(names)
       output.courses.push(names)
     }
-    :reading(arrival, refusal) => if ledger.admit(arrival, refusal) is some(late) {
+    :reading(arrival, fault) => if ledger.admit(arrival, fault) is some(late) {
       output.late.push(late)
     }
     :scrap(scrap) => output.scraps.push(scrap)

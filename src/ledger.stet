@@ -28,7 +28,8 @@ pub type LateReason =
 
 pub data Late { entry: Entry, reason: LateReason }
 
-// The readings whose turn has come.
+// The readings whose turn has come. A reading's turn is when it stops being held, to be announced
+// or judged a repeat.
 pub data Turns { feed: List<Entry> = [], repeats: List<Late> = [] }
 
 pub type Ledger {
@@ -63,13 +64,13 @@ pub fn Ledger.has_moved_past(self, time: Moment) -> Bool {
 }
 
 // Holds the reading for the feed, or else returns it as late.
-pub fn Ledger.admit(edit self, take arrival: Arrival, refusal: LateReason?) -> Late? {
+pub fn Ledger.admit(edit self, take arrival: Arrival, clock_fault: LateReason?) -> Late? {
   claim @count == old @count + 1 and @published == old @published
   claim (result is not none)
-    == (refusal is not none or (@published is some(last) and (old arrival).reading.time < last))
+    == (clock_fault is not none or (@published is some(last) and (old arrival).reading.time < last))
   claim if result is some(late) {
     late.entry == Entry { number: @count, arrival: old arrival }
-      and late.reason == (refusal else :too_late)
+      and late.reason == (clock_fault else :too_late)
       and identical(@held, old @held)
   } else {
     is_permutation(
@@ -80,7 +81,7 @@ pub fn Ledger.admit(edit self, take arrival: Arrival, refusal: LateReason?) -> L
 
   @count += 1
   entry = Entry { number: @count, arrival }
-  if refusal is some(reason) { return Late { entry, reason } }
+  if clock_fault is some(reason) { return Late { entry, reason } }
   if @has_moved_past(entry.time()) { return Late { entry, reason: :too_late } }
   @held.push(entry, comes_before)
   none

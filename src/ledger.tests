@@ -32,8 +32,8 @@ test "every reading comes out once, and the feed is in order" (steps: List<Step>
   var ledger = Ledger.new(), feed = List<Entry>(), late = List<Entry>()
   for step in steps {
     match step {
-      :admit(second, refusal) => if ledger.admit(arrival(second), refusal) is some(refused) {
-        late.push(refused.entry)
+      :admit(second, fault) => if ledger.admit(arrival(second), fault) is some(turned_away) {
+        late.push(turned_away.entry)
       }
       :publish(second) => feed.append(ledger.publish(at(second)).feed)
     }

@@ -24,7 +24,7 @@ pub trait Inputs {
   close(edit self, checkpoint: Size)
 }
 
-// The most that's read from one pipe before every other has had its turn.
+// The most that's read from one pipe before every other has been read.
 const share_bytes = 64 << 10
 
 // How often the waits are checked while nothing arrives.
@@ -111,7 +111,7 @@ pub fn Session.run(edit self, edit inputs: any Inputs) {
     wanted = @merger.wanted(now())
     inputs.wait(wanted, tick)
 
-    // What was sent before a command was given gets its turn first.
+    // What was sent before a command was given is read first.
     pending = tasks.uncanceled(forever, () => @inbox.pending())
     @play_round(edit inputs, wanted)
     if pending is some(request) { tasks.uncanceled(forever, () => @answer(request)) }
@@ -164,8 +164,8 @@ fn Session.play_round(edit self, edit inputs: any Inputs, checkpoints: [Size]) {
   proved require @is_in_step()
   claim if succeeds { @is_in_step() }
 
-  // The time is taken before the reads, so whatever had arrived by then gets its turn before the
-  // feed moves on.
+  // The time is taken before the reads, so whatever had arrived by then is read before the feed
+  // moves on.
   started = now()
   for checkpoint in checkpoints { @take_in(checkpoint, inputs.read(checkpoint, share_bytes)) }
   @merger.advance(started)

@@ -14,7 +14,7 @@ import ./options { Options }
 import ./requests { Request }
 import ./spans { Span }
 
-// Each pipe gives its inputs in turn, one for each read. A flood repeats them forever.
+// Each pipe gives its inputs in order, one for each read. A flood repeats them forever.
 data ScriptedPipe {
   inputs: List<Input>,
   is_flood: Bool = false,
@@ -34,14 +34,14 @@ ScriptedPipes is Inputs {
     edit pipe = @pipes[checkpoint]
     if Clock.now() < pipe.is_empty_until { return :nothing }
     if pipe.stalled_read == pipe.reads { _ = tasks.sleep(pipe.stall) }
-    turn = if pipe.is_flood { pipe.reads % pipe.inputs.size } else { pipe.reads }
-    if edit pipe.inputs.get(turn) is some(:bytes(bytes)) and bytes.size > max_bytes {
+    next = if pipe.is_flood { pipe.reads % pipe.inputs.size } else { pipe.reads }
+    if edit pipe.inputs.get(next) is some(:bytes(bytes)) and bytes.size > max_bytes {
       rest = bytes.split_off(max_bytes)
-      pipe.inputs.insert(turn + 1, :bytes(rest))
+      pipe.inputs.insert(next + 1, :bytes(rest))
     }
 
     pipe.reads += 1
-    pipe.inputs.get(turn) else :nothing
+    pipe.inputs.get(next) else :nothing
   }
 
   fn close(edit self, checkpoint: Size) { @pipes[checkpoint] = ScriptedPipe { inputs: [] } }

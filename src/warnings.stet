@@ -13,20 +13,21 @@ pub fn Warnings.new() -> Warnings { Warnings {} }
 pub fn Warnings.log(edit self, output: Output, now: MonotonicTime) {
   for late in output.late {
     name = late.entry.arrival.checkpoint
-    if @take_turn(name, late.reason.name, now) and explain(late) is some(trouble) {
+    if @allow(name, late.reason.name, now) and explain(late) is some(trouble) {
       Log.line("marathon: {name}: {trouble}")
     }
   }
 
   for line in output.scraps {
     reason = line.scrap.reason.name
-    if @take_turn(line.checkpoint, reason, now) {
+    if @allow(line.checkpoint, reason, now) {
       Log.line("marathon: {line.checkpoint}: a line went to the scraps file as {reason}")
     }
   }
 }
 
-fn Warnings.take_turn(edit self, checkpoint: Str, reason: Str, now: MonotonicTime) -> Bool {
+// Returns false if that warning was given too recently, and otherwise counts it as given now.
+fn Warnings.allow(edit self, checkpoint: Str, reason: Str, now: MonotonicTime) -> Bool {
   key: (Text, Text) = (checkpoint, reason)
   if @last_given.get(key) is some(last) and now - last < repeat_after { return false }
   @last_given[key] = now
