@@ -1,6 +1,7 @@
 import file_details
 import system { FakeDisk, FakeLog }
 import tasks
+import ./derived { NotJournaled }
 import ./events { Event }
 import ./helpers { at, correction, reading_event }
 import ./journal { Damaged }
