@@ -43,8 +43,8 @@ pub fn Batch.record(edit self, take event: Event, edit ledger: Ledger) {
   @after = proof_only(ledger)
 }
 
-// Makes a batch again from the events that were journaled for it.
-pub fn Batch.replay(take history: List<Event>, edit ledger: Ledger) -> Batch {
+// Records each of these events, which may be new or may have been read back from the journal.
+pub fn Batch.of(take history: List<Event>, edit ledger: Ledger) -> Batch {
   claim identical(result.events, old history)
   claim identical(result.before, old ledger) and identical(result.after, ledger)
 

@@ -1,11 +1,13 @@
 // The commands that give and list corrections. They ask the merger if one is running, and otherwise
 // use the journal themselves.
-import io
 import tasks
 import ./batch { Batch }
 import ./clocks { Correction }
+import ./folder_lock { FolderLock }
+import ./journal
 import ./ledger { Ledger }
 import ./race { Race }
+import ./recovery
 import ./requests { Answer, Posted, Request }
 
 const max_wait = 10s
@@ -22,16 +24,16 @@ pub NoAnswer is Shown {
 // Returns the race's corrections. A new one is then safe in the journal, and in force. It fails
 // with a Refusal, and changes nothing, if the race has no such checkpoint or number.
 pub fn ask(folder: Path, request: Request) -> List<Correction> {
-  race.check_exists(folder)
+  journal.check_exists(folder)
   deadline = Clock.monotonic() + max_wait
   var posted: Posted? = none
 
   // The merger may stop or crash at any point, and another may start.
   loop {
-    if race.take_turn(folder, wait: 0s) is some(turn)
-        and race.read_ledger(folder, turn) is some(ledger) {
+    if FolderLock.acquire(folder, wait: 0s) is some(lock)
+        and recovery.read_ledger(lock) is some(ledger) {
       withdraw(posted)
-      return carry_out(folder, request, ledger, turn)
+      return carry_out(lock, request, ledger)
     }
 
     if posted is none { posted = requests.post(folder, request) }
@@ -55,12 +57,7 @@ fn withdraw(take posted: Posted?) {
 
 // `found` is what the journal has. Opening the race changes its folder, so that's left until a
 // correction has been accepted.
-fn carry_out(
-  folder: Path,
-  request: Request,
-  take found: Ledger,
-  _turn: io.Lock,
-) -> List<Correction> {
+fn carry_out(lock: FolderLock, request: Request, take found: Ledger) -> List<Correction> {
   // A correction is only confirmed once it's in the journal.
   claim if succeeds and request is :correct(given) {
     any Race.commit(_, batch) returned _ { batch.events.has(:correction(given)) }
@@ -70,7 +67,7 @@ fn carry_out(
   if found.clocks.refusal(correction, found.count) is some(refusal) { fail refusal }
   _ = take found  // It may hold a whole race's readings.
 
-  var (opened, ledger) = Race.open_existing(folder, has_turn: true, _ => {})
-  opened.commit(Batch.replay([:correction(correction)], edit ledger))
+  var (opened, ledger) = Race.open_existing(lock.folder, held: lock, _ => {})
+  opened.commit(Batch.of([:correction(correction)], edit ledger))
   ledger.clocks.corrections
 }

@@ -4,7 +4,7 @@ import ./helpers { at, reading_event }
 
 fn commit_run(history: [Event]) {
   var (race, ledger) = Race.open("race")
-  race.commit(Batch.replay(history, edit ledger))
+  race.commit(Batch.of(history, edit ledger))
 }
 
 // One reading is in the feed, one is late and one is held.

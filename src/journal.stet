@@ -26,6 +26,12 @@ pub Damaged is Shown {
   }
 }
 
+pub fn path_in(folder: Path) -> Path { "{folder}/journal" }
+
+pub fn check_exists(folder: Path) {
+  if not io.exists(path_in(folder)) { fail io.error(path_in(folder), :missing) }
+}
+
 pub fn append(edit journal: io.Appender, take batch: List<Event>) {
   claim if succeeds {
     journal.synced_size == journal.size and journal.size > old journal.size

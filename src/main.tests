@@ -106,7 +106,7 @@ fn journal(history: [Event]) {
   main_host().run_function(() => {
     {
       var (race, ledger) = Race.open("race")
-      race.commit(Batch.replay(history, edit ledger))
+      race.commit(Batch.of(history, edit ledger))
     } catch e {
       panic("{e}")
     }
@@ -264,8 +264,7 @@ test "whatever fails, a correction is made whole or not at all" with scenarios {
   })
 }
 
-test "a correction takes turns with another, and with a command that opens the race"
-    with scenarios {
+test "a correction waits for another, and for a command that opens the race" with scenarios {
   set_time_limit(120s)
   with_tool(() => {
     journal_warm_up()

@@ -144,7 +144,7 @@ test "a time that a fast clock sent before its correction no longer counts as pa
 
 test "each reading has its own run's tolerance, or the defaults if that wasn't journaled" {
   var ledger = Ledger.new()
-  _ = Batch.replay([:course(["start"]), reading_event("start", bib: 1, second: 0)], edit ledger)
+  _ = Batch.of([:course(["start"]), reading_event("start", bib: 1, second: 0)], edit ledger)
   for (max_age, readings) in [(1h, 2), (2h, 0), (3h, 1), (4h, 0)] {
     var merger = Merger.new(["start"], Options { ..test_options, max_age }, ledger, now_at(0))
     for bib in 0..readings { merger.send(start, bib, time: 0, now: 0) }

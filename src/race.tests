@@ -5,13 +5,14 @@ import ./derived { NotJournaled }
 import ./events { Event }
 import ./helpers { at, correction, reading_event }
 import ./journal { Damaged }
+import ./recovery { InUse }
 
 with Fs, Disk, FileInfo, FileControl = FakeDisk.new(), Log = FakeLog.new()
 
 // Opens the race, and commits each event as a batch of its own.
 fn record(history: [Event]) {
   var (race, ledger) = Race.open("race")
-  for event in history { race.commit(Batch.replay([event], edit ledger)) }
+  for event in history { race.commit(Batch.of([event], edit ledger)) }
 }
 
 // Reading 1 is published, 3 is late and 2 is still held.
@@ -86,12 +87,12 @@ test "a second merger is kept out" {
   expect record([]) fails InUse { .. }
 }
 
-test "a start waits for a command that has the race open during its turn" {
+test "a start waits for a command that has the race open under the folder's lock" {
   record(morning())
   (_, count) = tasks.all(
     () => {
-      _turn = take_turn("race", wait: 0s)
-      _opened = Race.open_existing("race", has_turn: true, _ => {})
+      lock = FolderLock.acquire("race", wait: 0s) else panic("nobody else has it")
+      _opened = Race.open_existing("race", held: lock, _ => {})
       _ = tasks.sleep(9s)
     },
     () => {
@@ -189,7 +190,7 @@ test "a batch whose sync failed, and that couldn't be cut off, costs no later re
   var (race, ledger) = Race.open("race")
   Disk.failing_syncs = 1
   Disk.truncate_and_reopen.answer_next(:failed(:other))
-  expect race.commit(Batch.replay(morning()[1..2], edit ledger)) fails io.Error { .. }
+  expect race.commit(Batch.of(morning()[1..2], edit ledger)) fails io.Error { .. }
   _ = take race
   Disk.lose_added_bytes()
 
@@ -231,7 +232,7 @@ fn publish_after<E>(spoil: fn() fails E) -> Race {
   record(morning())
   var (race, ledger) = Race.open("race")
   spoil()
-  race.commit(Batch.replay([:publish(at(9))], edit ledger))
+  race.commit(Batch.of([:publish(at(9))], edit ledger))
   race.mend_files()
   race
 }
@@ -284,7 +285,7 @@ test "a feed that was a link from the start is left as one" {
 test "a long feed is put back whole, with an earlier run's lines" {
   readings = List.filled_by(4000, bib => reading_event("start", bib, second: 1))
   var (race, ledger) = Race.open("race")
-  race.commit(Batch.replay(readings + [:publish(at(1))], edit ledger))
+  race.commit(Batch.of(readings + [:publish(at(1))], edit ledger))
   _ = take race
   _ = publish_after(() => io.remove("race/feed"))
   expect numbers("feed") == List.filled_by(4002, i => i + 1)

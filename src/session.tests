@@ -332,7 +332,7 @@ test "whatever fails, a confirmed correction stays in force, and none counts twi
 fn own_lines(file: OutputFile) -> Text {
   var ledger = Ledger.new(), lines = ""
   _ = journal.replay(io.open("race/journal"), history => {
-    lines.add(Batch.replay(history, edit ledger).output.text(file))
+    lines.add(Batch.of(history, edit ledger).output.text(file))
   })
 
   lines
