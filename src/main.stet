@@ -93,6 +93,18 @@ fn merge(folder: Path, paths: [Path], names: [Text], options: Options) {
   }
 
   var (running, inputs) = start.begin_run(folder, paths, names, options)
+  run_until_stopped(edit running, edit inputs)
+}
+
+fn run_until_stopped(edit running: Session, edit inputs: Pipes) {
+  proved require running.is_in_step()
+
+  // `merge`'s claim needs this, and Session can't state it, since it doesn't know of real pipes.
+  claim before Pipes.close(_, closed) {
+    Pipes.read(checkpoint: closed) called
+      and after Race.commit(_, _) returned _ { Pipes.read(checkpoint: closed) called }
+  }
+
   Log.line("marathon: started. Readings journaled so far: {running.merger.ledger.count}")
   running.run(edit inputs)
   held = running.merger.ledger.held.size
