@@ -5,7 +5,6 @@ import ./ledger { Arrival, Ledger }
 import ./lines { Reading }
 import ./merger { Merger }
 import ./options { Options }
-import ./spans { Span }
 
 // Returns the rows of the results, without the header, and with just the hours and minutes of each
 // time of day.
@@ -25,6 +24,13 @@ fn rows_after(
     .map(line => copy line)
   expect lines[0] == "place,bib,elapsed,{course.join(",")},notes"
   copy lines[1..]
+}
+
+fn without_notes(row: Str) -> Text { row.cut_last(',').0 }
+
+fn notes_with(word: Str, row: Str) -> List<Text> {
+  notes = row.cut_last(',').1 else ""
+  notes.split(';').filter(note => note.contains(word)).map(note => copy note.trim())
 }
 
 fn seen(checkpoint: Str, bib: Bib, minute: Int) -> Event {
@@ -62,7 +68,7 @@ test "a late reading counts at its own time, and one that's sent again changes n
   ]) == ["1,2,,,,11:10,finish too_late", "2,1,,,,11:11,", "3,3,,,,11:12,"]
 }
 
-test "a bad clock can't win the race, and its reading is used only if there's no other" {
+test "a bad clock's reading counts from when it was received, and only if there's no other" {
   expect rows_after([
     seen("finish", 1, minute: 130),
     seen_by_bad_clock("finish", 1, minute: 129),
@@ -206,8 +212,8 @@ test "lateness changes nobody's times or place" (passes: List<(Mat, Small, Small
   hurried = prompt.flat_map(event => [event, :publish(at(100_000))])
   prompt_rows = rows_after(prompt)
   expect prompt_rows.size == Set.of(passes.map(pass => pass.1)).size
-  expect rows_after(hurried).map(row => copy row.cut_last(',').0)
-    == prompt_rows.map(row => copy row.cut_last(',').0)
+  expect rows_after(hurried).map(row => without_notes(row))
+    == prompt_rows.map(row => without_notes(row))
 }
 
 // A reading that counts at `minute`. A bad clock's stamp may be on either side of the gun.
@@ -230,11 +236,6 @@ fn row_of(bib: Bib, rows: [Text]) -> Text? {
   rows.first_where(row => row.split(',').get(1) == "{bib}")
 }
 
-fn notes_with(word: Str, row: Str) -> List<Text> {
-  notes = row.cut_last(',').1 else ""
-  notes.split(';').filter(note => note.contains(word)).map(note => copy note.trim())
-}
-
 test "with a gun time, the results are as if nobody had warmed up, but for rows and notes" (
   passes: List<Pass>,
   gun: Small,
@@ -248,7 +249,7 @@ test "with a gun time, the results are as if nobody had warmed up, but for rows 
   for bib in bibs {
     row = row_of(bib, rows) else panic("bib {bib} has no row")
     raced_row = row_of(bib, raced_rows) else ",{bib},,,,,"
-    expect row.cut_last(',').0 == raced_row.cut_last(',').0
+    expect without_notes(row) == without_notes(raced_row)
     expect notes_with("out_of_order", row) == notes_with("out_of_order", raced_row)
     expect notes_with("before_gun", row) == Mat.all.filter_map(mat => {
       here = firsts.filter(pass => pass.bib == bib and pass.mat == mat)
@@ -330,34 +331,50 @@ test "the gun and the order of the course go by corrected times" {
   ]
 }
 
-// A correction covers that many of the race's latest readings, and all that follow.
+// After a pause, the readers may send the race's last `lines_back` lines again. A correction covers
+// `reaches_back` of the race's latest readings, and all that follow.
 type Happening =
   | pass(Mat, bib: Small, error: ErrorChoice)
-  | pause(Small)
+  | pause(Small, lines_back: Small)
   | correct(Mat, error: ErrorChoice, reaches_back: Small)
   | restart(is_strict: Bool)
 
-// Returns the rows after a race in which the pass at each index has its stamp moved by `shift`.
-fn rows_of_race(
+// A line that's sent off the course only uses up a number.
+type Resending = not_at_all | to_own_pipe | off_course
+
+// Returns the events of a race in which the pass at each index has its stamp moved by `shift`.
+fn history_of(
   happenings: [Happening],
+  usual: Options,
+  resending: Resending,
   shift: fn(Mat, Int) -> Duration,
-  gun: Moment?,
-  once_within: Span? = none,
-) -> List<Text> {
-  names: List<Text> = ["start", "half", "finish"]
-  usual = Options { once_within }
+) -> List<Event> {
+  var names: List<Text> = ["start", "half", "finish"]
+  if resending is not :not_at_all { names.push("nowhere") }
   var merger = Merger.new(names, usual, Ledger.new(), now_at(0))
-  var history = List<Event>(), second = 0
+  var history = List<Event>(), lines = List<(Mat, Text)>(), second = 0
   for id, happening in happenings {
-    next = merger.ledger.count + 1
     match happening {
       :pass(mat, bib, error) => {
-        stamp = at(second) + clock_errors[error] + shift(mat, id)
-        merger.receive(Int(mat), "{stamp} {bib}\n", now_at(second))
+        line = "{at(second) + clock_errors[error] + shift(mat, id)} {bib}\n"
+        merger.receive(Int(mat), line, now_at(second))
+        lines.push((mat, line))
       }
-      :pause(length) => second += 20 * length
-      :correct(mat, error, reaches_back) =>
-        merger.correct(correction(mat.name, clock_errors[error], max(next - reaches_back, 1), id))
+      :pause(length, lines_back) => {
+        second += 20 * length
+        merger.advance(now_at(second))
+        for (mat, line) in lines.last_items(lines_back) {
+          match resending {
+            :not_at_all => {}
+            :to_own_pipe => merger.receive(Int(mat), line, now_at(second))
+            :off_course => merger.receive(names.size - 1, line, now_at(second))
+          }
+        }
+      }
+      :correct(mat, error, reaches_back) => {
+        from = max(merger.ledger.count + 1 - reaches_back, 1)
+        merger.correct(correction(mat.name, clock_errors[error], from, id))
+      }
       :restart(is_strict) => {
         history.extend(merger.batch.events)
         options = if is_strict { Options { ..usual, max_ahead: 0s, max_age: 2m } } else { usual }
@@ -368,8 +385,10 @@ fn rows_of_race(
     merger.advance(now_at(second))
   }
 
-  rows_after(history + merger.batch.events, gun)
+  (history + merger.batch.events).filter(event => event is not :course(_))
 }
+
+fn no_shift(_mat: Mat, _index: Int) -> Duration { 0s }
 
 // How fast the last correction that covers the pass at that index says that its clock is.
 fn final_error(happenings: [Happening], mat: Mat, index: Size) -> Duration {
@@ -398,17 +417,17 @@ test "whenever corrections are given, times and places are as if the clocks had 
   gun: Small?,
 ) {
   fired = gun.map(minute => at(minute * 60))
-  rows = rows_of_race(happenings, (_, index) => nudge(happenings, index), fired)
-  uncorrected =
-    happenings.map(happening => if happening is :correct(_, _, _) { :pause(0) } else { happening })
-  set_rows = rows_of_race(
-    uncorrected,
-    (mat, index) => nudge(happenings, index) - final_error(happenings, mat, index),
-    fired,
-  )
+  history = history_of(happenings, Options {}, :not_at_all, (_, index) => nudge(happenings, index))
+  uncorrected = happenings.map(one => if one is :correct(_, _, _) { :pause(0, 0) } else { one })
+  set_history = history_of(uncorrected, Options {}, :not_at_all, (mat, index) => {
+    nudge(happenings, index) - final_error(happenings, mat, index)
+  })
+
+  rows = rows_after(history, fired)
+  set_rows = rows_after(set_history, fired)
   expect rows.size == set_rows.size
   for i, row in rows {
-    expect row.cut_last(',').0 == set_rows[i].cut_last(',').0
+    expect without_notes(row) == without_notes(set_rows[i])
     for word in ["clock_", "before_gun", "out_of_order"] {
       expect notes_with(word, row) == notes_with(word, set_rows[i])
     }
@@ -436,13 +455,14 @@ test "leaving repeats out of the feed changes nobody's times or place" (
   span: Small,
 ) {
   fired = gun.map(minute => at(minute * 60))
-  rows = rows_of_race(happenings, (_, _) => 0s, fired, once_within: 40s * span)
-  plain_rows = rows_of_race(happenings, (_, _) => 0s, fired)
+  options = Options { once_within: 40s * span }
+  rows = rows_after(history_of(happenings, options, :not_at_all, no_shift), fired)
+  plain_rows = rows_after(history_of(happenings, Options {}, :not_at_all, no_shift), fired)
 
   // The notes may differ in `too_late`, since a repeat doesn't move the feed.
   expect rows.size == plain_rows.size
   for i, row in rows {
-    expect row.cut_last(',').0 == plain_rows[i].cut_last(',').0 and not row.contains("repeat")
+    expect without_notes(row) == without_notes(plain_rows[i]) and not row.contains("repeat")
     for word in ["clock_", "before_gun", "out_of_order", "corrected"] {
       expect notes_with(word, row) == notes_with(word, plain_rows[i])
     }
@@ -499,50 +519,16 @@ test "a runner keeps as many believed times as can be in order, and bad clocks f
   }
 }
 
-type Step =
-  | send(Mat, bib: Small, error: ErrorChoice)
-  | send_again(lines_back: Small)
-  | pause(Small)
-  | correct(Mat, error: ErrorChoice, reaches_back: Small)
-
-// A copy's pipe is given by `copy_pipe`. The fourth pipe is off the course, so a line that's sent
-// there only uses up a number.
-fn history_with_copies(steps: [Step], copy_pipe: fn(Mat) -> Size) -> List<Event> {
-  options = Options { max_age: 2m }
-  var merger = Merger.new(["start", "half", "finish", "nowhere"], options, Ledger.new(), now_at(0))
-  var lines = List<(Mat, Text)>(), second = 0
-  for id, step in steps {
-    match step {
-      :send(mat, bib, error) => {
-        line = "{at(second) + clock_errors[error]} {bib}\n"
-        merger.receive(Int(mat), line, now_at(second))
-        lines.push((mat, line))
-      }
-      :send_again(lines_back) => for (mat, line) in lines.last_items(lines_back) {
-        merger.receive(copy_pipe(mat), line, now_at(second))
-      }
-      :pause(length) => second += 20 * length
-      :correct(mat, error, reaches_back) => {
-        from = max(merger.ledger.count + 1 - reaches_back, 1)
-        merger.correct(correction(mat.name, clock_errors[error], from, id))
-      }
-    }
-
-    merger.advance(now_at(second))
-  }
-
-  merger.batch.events.filter(event => event is not :course(_))
-}
-
 test "sending lines again under the same options changes nobody's times or place" (
-  steps: List<Step>,
+  happenings: List<Happening>,
   gun: Small?,
 ) {
   fired = gun.map(minute => at(minute * 60))
-  rows = rows_after(history_with_copies(steps, mat => Int(mat)), fired)
-  plain_rows = rows_after(history_with_copies(steps, _ => 3), fired)
-  expect rows.map(row => copy row.cut_last(',').0)
-    == plain_rows.map(row => copy row.cut_last(',').0)
+  options = Options { max_age: 2m }
+  same_options = happenings.map(one => if one is :restart(_) { :restart(false) } else { one })
+  rows = rows_after(history_of(same_options, options, :to_own_pipe, no_shift), fired)
+  plain_rows = rows_after(history_of(same_options, options, :off_course, no_shift), fired)
+  expect rows.map(row => without_notes(row)) == plain_rows.map(row => without_notes(row))
 }
 
 // A run whose limits are that many minutes, and which gets the line `pause` after the last did.
@@ -611,7 +597,7 @@ test "with a gun time, no delay in sending the race's readings changes a time or
   prompt_rows = rows_of_uploads(uploads.map(one => Upload { ..one, delay: 0 }), clock_errors[error])
   expect rows.size == prompt_rows.size
   for i, row in rows {
-    expect row.cut_last(',').0 == prompt_rows[i].cut_last(',').0 and not row.contains("clock_")
+    expect without_notes(row) == without_notes(prompt_rows[i]) and not row.contains("clock_")
     expect notes_with("corrected", row) == notes_with("corrected", prompt_rows[i])
   }
 }
