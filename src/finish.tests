@@ -1,11 +1,6 @@
 import server/scenarios { read_file, run_command, wait }
 import ./events { Event }
-import ./helpers { at, reading_event }
-
-fn commit_run(history: [Event]) {
-  var (race, ledger) = Race.open("race")
-  race.commit(Batch.of(history, edit ledger))
-}
+import ./helpers { at, reading_event, record }
 
 // One reading is in the feed, one is late and one is held.
 fn morning() -> List<Event> {
@@ -21,12 +16,12 @@ fn morning() -> List<Event> {
 fn scripted_main() -> u8 {
   {
     match Env.args()[0].text() {
-      "run" => commit_run(morning())
-      "fast" => commit_run([
+      "run" => record(morning())
+      "fast" => record([
         reading_event("finish", bib: 4, second: 60),
         reading_event("finish", bib: 6, second: 12),
       ])
-      "prompt" => commit_run([reading_event("finish", bib: 5, second: 11)])
+      "prompt" => record([reading_event("finish", bib: 5, second: 11)])
       else => Console.print("{finish("race", gun: none)}")
     }
 

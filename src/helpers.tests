@@ -1,10 +1,12 @@
-// Times and events for tests. A time is given as seconds after the gun.
+// Times, events and journals for tests. A time is given as seconds after the gun.
+import ./batch { Batch }
 import ./clocks { Correction, ReadingNumber }
 import ./events { Event }
 import ./ledger { Arrival }
 import ./lines { Bib, Reading }
 import ./options { Options }
 import ./pace { Now }
+import ./race { Race }
 
 pub type Mat = start | half | finish
 
@@ -37,4 +39,10 @@ pub fn correction(
     span: error.abs(),
     from,
   }
+}
+
+// Opens the race in the folder "race", and commits each event as a batch of its own.
+pub fn record(history: [Event]) {
+  var (opened, reached) = Race.open("race")
+  for event in history { opened.commit(Batch.of([event], edit reached)) }
 }

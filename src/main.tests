@@ -2,10 +2,7 @@
 import codec
 import time
 import server/scenarios { CommandResult, main_host, read_file, run_command, write_file }
-import ./batch { Batch }
-import ./events { Event }
-import ./ledger { Arrival }
-import ./lines { Bib, Reading }
+import ./lines { Bib }
 import ./merger { Merger }
 import ./pace { Now }
 
@@ -16,6 +13,19 @@ fn with_tool(scene: fn()) {
 fn is_refused(arguments: Str, exit_code: Int, message: Str) -> Bool {
   outcome = run_command(arguments)
   outcome.exit_code == exit_code and outcome.stderr.contains(message)
+}
+
+// Runs a command that has to succeed.
+fn output_of(arguments: Str) -> Text {
+  outcome = run_command(arguments)
+  expect outcome == CommandResult { stdout: outcome.stdout }
+  outcome.stdout
+}
+
+// Finishes the race, and returns results.csv.
+fn results(options: Str = "") -> Text {
+  _ = output_of("finish race {options}")
+  read_file("race/results.csv") else panic("finish saves the results")
 }
 
 test "a bad command line is refused" with scenarios {
@@ -97,16 +107,25 @@ fn on_race_day(time_of_day: Str) -> Moment {
   time.parse("2026-10-04T{time_of_day}Z") else panic("that isn't a time")
 }
 
-fn seen(checkpoint: Str, bib: Bib, time_of_day: Str, received: Str? = none) -> Event {
-  reading = Reading { time: on_race_day(time_of_day), bib }
-  :reading(Arrival { checkpoint, reading, received: on_race_day(received else time_of_day) }, none)
+data Sent { checkpoint: Text, bib: Bib, time: Moment, delay: Duration }
+
+fn sent(checkpoint: Str, bib: Bib, time_of_day: Str, delay: Duration = 0s) -> Sent {
+  Sent { checkpoint, bib, time: on_race_day(time_of_day), delay }
 }
 
-fn journal(history: [Event]) {
+// Journals a run that has the default options, and receives each line `delay` after its time.
+fn journal_run(lines: [Sent], names: List<Text> = ["start", "half", "finish"]) {
   main_host().run_function(() => {
     {
       var (race, ledger) = Race.open("race")
-      race.commit(Batch.of(history, edit ledger))
+      var running = Merger.new(names, Options {}, ledger, session.now())
+      for line in lines {
+        pipe = names.find(line.checkpoint) else panic("the run has no such pipe")
+        now = Now { wall: line.time + line.delay, steady: Clock.monotonic() }
+        running.receive(pipe, "{line.time} {line.bib}\n", now)
+      }
+
+      race.commit(running.take_batch())
     } catch e {
       panic("{e}")
     }
@@ -115,15 +134,16 @@ fn journal(history: [Event]) {
 
 // Bib 9 warms up across both mats, before the gun at 08:00. Every reading is still held.
 fn journal_warm_up() {
-  journal([
-    :course(["start", "finish"]),
-    seen("start", 9, "07:40:00"),
-    seen("finish", 9, "07:41:40"),
-    seen("start", 1, "08:00:00"),
-    seen("start", 9, "08:00:10"),
-    seen("finish", 1, "10:20:00"),
-    seen("finish", 9, "10:30:00"),
-  ])
+  lines = [
+    sent("start", 9, "07:40:00"),
+    sent("finish", 9, "07:41:40"),
+    sent("start", 1, "08:00:00"),
+    sent("start", 9, "08:00:10"),
+    sent("finish", 1, "10:20:00"),
+    sent("finish", 9, "10:30:00"),
+  ]
+
+  journal_run(lines, names: ["start", "finish"])
 }
 
 test "a warm-up before the gun doesn't win the race" with scenarios {
@@ -169,26 +189,17 @@ test "a gun time that can't be read, or hasn't come, changes nothing" with scena
   })
 }
 
+// Both readers send all their lines at 11:00.
 fn journal_backlogs(first_finish: Str) {
-  journal([
-    :course(["start", "finish"]),
-    seen("start", 1, "08:00:00", received: "11:00:00"),
-    seen("start", 2, "08:00:10", received: "11:00:00"),
-    seen("finish", 1, first_finish, received: "11:00:00"),
-    seen("finish", 2, "09:30:00", received: "11:00:00"),
-  ])
-}
+  lines = [
+    sent("start", 1, "08:00:00"),
+    sent("start", 2, "08:00:10"),
+    sent("finish", 1, first_finish),
+    sent("finish", 2, "09:30:00"),
+  ]
 
-// Runs a command that has to succeed.
-fn output_of(arguments: Str) -> Text {
-  outcome = run_command(arguments)
-  expect outcome == CommandResult { stdout: outcome.stdout }
-  outcome.stdout
-}
-
-fn results() -> Text {
-  _ = output_of("finish race")
-  read_file("race/results.csv") else panic("finish saves the results")
+  delayed = lines.map(line => Sent { ..line, delay: on_race_day("11:00:00") - line.time })
+  journal_run(delayed, names: ["start", "finish"])
 }
 
 fn finish_times() -> List<Moment> {
@@ -304,40 +315,6 @@ test "a journal from before corrections gives the same lines, and can be correct
   })
 }
 
-data Sent { checkpoint: Text, bib: Bib, time: Moment, delay: Duration }
-
-fn sent(checkpoint: Str, bib: Bib, time_of_day: Str, delay: Duration = 0s) -> Sent {
-  Sent { checkpoint, bib, time: on_race_day(time_of_day), delay }
-}
-
-// Journals a run that has the default options, and receives each line `delay` after its time.
-fn journal_run(lines: [Sent], names: List<Text> = ["start", "half", "finish"]) {
-  main_host().run_function(() => {
-    {
-      var (race, ledger) = Race.open("race")
-      var running = Merger.new(names, Options {}, ledger, session.now())
-      for line in lines {
-        pipe = names.find(line.checkpoint) else panic("the run has no such pipe")
-        now = Now { wall: line.time + line.delay, steady: Clock.monotonic() }
-        running.receive(pipe, "{line.time} {line.bib}\n", now)
-      }
-
-      race.commit(running.take_batch())
-    } catch e {
-      panic("{e}")
-    }
-  })
-}
-
-// Returns the rows of the results, with just the time of day for each time on race day.
-fn result_rows(options: Str = "") -> List<Text> {
-  _ = output_of("finish race {options}")
-  csv = read_file("race/results.csv") else panic("finish saves the results")
-  rows = csv.replace("2026-10-04T", "").replace(".000Z", "").lines().map(row => copy row)
-  expect rows[0] == "place,bib,elapsed,start,half,finish,notes"
-  copy rows[1..]
-}
-
 test "a finisher whom the start missed keeps their place after walking across it" with scenarios {
   with_tool(() => {
     journal_run([
@@ -351,11 +328,13 @@ test "a finisher whom the start missed keeps their place after walking across it
       sent("finish", 2, "10:25:00"),
     ])
 
-    expect result_rows() == [
-      "1,1,,,09:05:00,10:10:00,start out_of_order 10:20:00",
-      "2,2,2:25:00.000,08:00:00,09:10:00,10:25:00,",
-      ",3,,08:00:00,,,finish out_of_order 07:50:00",
-    ]
+    expect results() == """
+      place,bib,elapsed,start,half,finish,notes
+      1,1,,,2026-10-04T09:05:00.000Z,2026-10-04T10:10:00.000Z,start out_of_order 2026-10-04T10:20:00.000Z
+      2,2,2:25:00.000,2026-10-04T08:00:00.000Z,2026-10-04T09:10:00.000Z,2026-10-04T10:25:00.000Z,
+      ,3,,2026-10-04T08:00:00.000Z,,,finish out_of_order 2026-10-04T07:50:00.000Z
+
+      """
   })
 }
 
@@ -368,8 +347,12 @@ test "a fast clock's lines that are sent again don't change the winner" with sce
       sent("finish", 2, "10:11:18", delay: -66s),
     ])
 
-    expect result_rows()
-      == ["1,1,,,,10:10:00,finish clock_ahead", "2,2,,,,10:10:08,finish clock_ahead"]
+    expect results() == """
+      place,bib,elapsed,start,half,finish,notes
+      1,1,,,,2026-10-04T10:10:00.000Z,finish clock_ahead
+      2,2,,,,2026-10-04T10:10:08.000Z,finish clock_ahead
+
+      """
   })
 }
 
@@ -378,7 +361,11 @@ test "a correction doesn't reach a good line that's sent again" with scenarios {
     journal_run([sent("start", 1, "08:00:00"), sent("finish", 1, "10:10:00")])
     _ = output_of("correct race finish --fast 8s --from 3")
     journal_run([sent("finish", 1, "10:10:00", delay: 1m)])
-    expect result_rows() == ["1,1,2:10:00.000,08:00:00,,10:10:00,"]
+    expect results() == """
+      place,bib,elapsed,start,half,finish,notes
+      1,1,2:10:00.000,2026-10-04T08:00:00.000Z,,2026-10-04T10:10:00.000Z,
+
+      """
     expect ["feed", "late"].sum(file => (read_file("race/{file}") else "").count(" #3 ")) == 1
   })
 }
@@ -388,7 +375,11 @@ test "a dead finish stays in the course after two runs of one pipe each" with sc
     journal_run([sent("start", 1, "08:00:00"), sent("half", 1, "09:05:00")])
     journal_run([], names: ["finish"])
     journal_run([], names: ["half"])
-    expect result_rows() == [",1,,08:00:00,09:05:00,,"]
+    expect results() == """
+      place,bib,elapsed,start,half,finish,notes
+      ,1,,2026-10-04T08:00:00.000Z,2026-10-04T09:05:00.000Z,,
+
+      """
   })
 }
 
@@ -401,15 +392,18 @@ test "with a gun time, a backlog that's sent the next day counts at its own time
       sent("finish", 2, "12:00:00", delay: 23h),
     ])
 
-    expect result_rows("--gun 2026-10-04T08:00:00Z") == [
-      "1,1,2:10:00.000,08:00:00,,10:10:00,finish too_late",
-      "2,2,4:00:00.000,08:00:00,,12:00:00,",
-    ]
+    expect results("--gun 2026-10-04T08:00:00Z") == """
+      place,bib,elapsed,start,half,finish,notes
+      1,1,2:10:00.000,2026-10-04T08:00:00.000Z,,2026-10-04T10:10:00.000Z,finish too_late
+      2,2,4:00:00.000,2026-10-04T08:00:00.000Z,,2026-10-04T12:00:00.000Z,
+
+      """
 
     expect read_file("race/late")
       == "2026-10-04T10:10:00.000Z finish 1 #3 clock_behind received=2026-10-05T11:00:00.000Z\n"
 
     // Without it, the backlog can't be told from a slow clock.
-    expect result_rows()[1] == "2,1,27:00:00.000,08:00:00,,2026-10-05T11:00:00,finish clock_behind"
+    expect results().lines()[2]
+      == "2,1,27:00:00.000,2026-10-04T08:00:00.000Z,,2026-10-05T11:00:00.000Z,finish clock_behind"
   })
 }

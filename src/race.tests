@@ -3,17 +3,11 @@ import system { FakeDisk, FakeLog }
 import tasks
 import ./derived { NotJournaled }
 import ./events { Event }
-import ./helpers { at, correction, reading_event }
+import ./helpers { at, correction, reading_event, record }
 import ./journal { Damaged }
 import ./recovery { InUse }
 
 with Fs, Disk, FileInfo, FileControl = FakeDisk.new(), Log = FakeLog.new()
-
-// Opens the race, and commits each event as a batch of its own.
-fn record(history: [Event]) {
-  var (race, ledger) = Race.open("race")
-  for event in history { race.commit(Batch.of([event], edit ledger)) }
-}
 
 // Reading 1 is published, 3 is late and 2 is still held.
 fn morning() -> List<Event> {
