@@ -1,20 +1,15 @@
 #!/usr/bin/env python3
 """Kills the merger again and again while several writers send, vanish mid-line and reconnect."""
-import datetime
+import contextlib
 import os
 import random
-import subprocess
 import threading
 import time
 
-PROGRAM = os.environ["PROGRAM"]
+from helpers import finish, launch_merger, stamp, start_merger
+
 CLOCK_ERRORS = {"start": 0, "10k": 0, "half": 3600, "finish": 0}
 KILLS = 12
-
-
-def stamp(offset):
-    moment = datetime.datetime.fromtimestamp(time.time() + offset, datetime.timezone.utc)
-    return moment.isoformat(timespec="milliseconds").replace("+00:00", "Z")
 
 
 def write_readings(name, sent, done):
@@ -48,28 +43,17 @@ def read(name):
 
 def run_and_kill(after):
     """Returns how many readings the merger found in its journal."""
-    command = [PROGRAM, "run", "race", *CLOCK_ERRORS, "--wait", "50ms", "--max-lag", "50ms"]
-    with subprocess.Popen(command, stderr=subprocess.PIPE, text=True) as merger:
-        try:
-            greeting = merger.stderr.readline()
-            assert "started" in greeting, greeting
-            time.sleep(after)
-            assert merger.poll() is None, merger.stderr.read()
-        finally:
-            merger.kill()
-    return int(greeting.split()[-1])
+    with start_merger("race", *CLOCK_ERRORS, "--wait", "50ms", "--max-lag", "50ms") as merger:
+        time.sleep(after)
+        assert merger.poll() is None, merger.stderr.read()
+    return int(merger.greeting.split()[-1])
 
 
 def check_one_merger_wins():
     """Each start replaces the journal, which mustn't let a second merger past its lock."""
-    command = [PROGRAM, "run", "race", *CLOCK_ERRORS]
-    mergers = [subprocess.Popen(command, stderr=subprocess.PIPE, text=True) for _ in range(6)]
-    try:
+    with contextlib.ExitStack() as running:
+        mergers = [running.enter_context(launch_merger("race", *CLOCK_ERRORS)) for _ in range(6)]
         greetings = [merger.stderr.readline() for merger in mergers]
-    finally:
-        for merger in mergers:
-            merger.kill()
-            merger.communicate()
     assert sum("started" in line for line in greetings) == 1, greetings
     assert sum("another merger" in line for line in greetings) == 5, greetings
 
@@ -95,7 +79,7 @@ def main():
         writer.join()
 
     journaled = run_and_kill(after=0)
-    subprocess.run([PROGRAM, "finish", "race"], check=True)
+    finish()
     assert read("feed").startswith(shown), "a line was taken back"
     feed = [line.split() for line in read("feed").splitlines()]
     late = [line.split() for line in read("late").splitlines()]

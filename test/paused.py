@@ -2,17 +2,15 @@
 """Runs the merger while nobody reads its standard error."""
 import concurrent.futures
 import contextlib
-import datetime
 import itertools
 import os
 import pty
 import signal
 import socket
-import subprocess
 import termios
 import time
 
-PROGRAM = os.environ["PROGRAM"]
+from helpers import launch_merger, stamp
 
 
 def wait_for(is_true, what):
@@ -31,26 +29,21 @@ def has(path, text):
 
 
 def send(pipe, bib, ahead=0):
-    moment = datetime.datetime.fromtimestamp(time.time() + ahead, datetime.timezone.utc)
     writer = os.open(pipe, os.O_WRONLY | os.O_NONBLOCK)
-    os.write(writer, f"{moment.isoformat(timespec='milliseconds')} {bib}\n".encode())
+    os.write(writer, f"{stamp(ahead)} {bib}\n".encode())
     os.close(writer)
 
 
 def check_ctrl_s():
     keyboard, terminal = pty.openpty()
-    command = [PROGRAM, "run", "race", "start", "finish", "--wait", "200ms"]
-    with subprocess.Popen(command, stderr=terminal) as merger:
-        try:
-            assert b"started" in os.read(keyboard, 1000)
-            os.write(keyboard, b"\x13")
-            time.sleep(0.2)
-            send("start", 1, ahead=3600)
-            send("finish", 2)
-            wait_for(lambda: has("race/late", " start 1 #"), "the late file")
-            wait_for(lambda: has("race/feed", " finish 2 #"), "the feed")
-        finally:
-            merger.kill()
+    with launch_merger("race", "start", "finish", "--wait", "200ms", stderr=terminal):
+        assert b"started" in os.read(keyboard, 1000)
+        os.write(keyboard, b"\x13")
+        time.sleep(0.2)
+        send("start", 1, ahead=3600)
+        send("finish", 2)
+        wait_for(lambda: has("race/late", " start 1 #"), "the late file")
+        wait_for(lambda: has("race/feed", " finish 2 #"), "the feed")
 
 
 # Each of these returns a standard error that takes nothing, its other end, and a way to resume it.
@@ -153,19 +146,16 @@ def check_stall(stall, is_resumed):
         journal.write("torn")
 
     writer, reader, resume = stall()
-    command = [PROGRAM, "run", "race", "start", "finish", "--wait", "50ms"]
-    with subprocess.Popen(command, cwd=folder, stderr=writer) as merger:
-        try:
-            cause_every_warning(merger, folder)
-            if is_resumed:
-                resume()
-                expect_lines(reader, WARNINGS)
-            merger.terminate()
-            assert merger.wait(timeout=20) == 0, f"{folder} exited with {merger.returncode}"
-            if is_resumed:
-                expect_lines(reader, ["stopped"])
-        finally:
-            merger.kill()
+    arguments = ["race", "start", "finish", "--wait", "50ms"]
+    with launch_merger(*arguments, folder=folder, stderr=writer) as merger:
+        cause_every_warning(merger, folder)
+        if is_resumed:
+            resume()
+            expect_lines(reader, WARNINGS)
+        merger.terminate()
+        assert merger.wait(timeout=20) == 0, f"{folder} exited with {merger.returncode}"
+        if is_resumed:
+            expect_lines(reader, ["stopped"])
 
 
 def expect_lines(reader, expected):

@@ -4,13 +4,12 @@
 Each pipe that has a name must then be read whole, by one checkpoint of that name.
 """
 import concurrent.futures
-import datetime
 import itertools
 import os
-import subprocess
 import time
 
-PROGRAM = os.environ["PROGRAM"]
+from helpers import expect_clean_stop, finish, stamp, start_merger
+
 NAMES = ["start", "finish"]
 PIPES = ["old_start", "old_finish", "new"]
 LINES = 20_000  # This takes several reads, so a second reader would get some.
@@ -30,25 +29,20 @@ def check(targets):
     for name in NAMES:
         point(folder, name, f"old_{name}")
 
-    stamp = datetime.datetime.now(datetime.timezone.utc).isoformat(timespec="milliseconds")
-    command = [PROGRAM, "run", "race", *NAMES]
-    with subprocess.Popen(command, cwd=folder, stderr=subprocess.PIPE, text=True) as merger:
-        try:
-            assert "started" in merger.stderr.readline()
-            for name, pipe in zip(NAMES, targets):
-                point(folder, name, pipe)
-            time.sleep(4)  # The names are checked once a second.
-            for pipe in set(targets):
-                writer = os.open(f"{folder}/{pipe}", os.O_WRONLY | os.O_NONBLOCK)
-                os.set_blocking(writer, True)
-                with open(writer, "w") as file:
-                    file.write(f"{stamp} {PIPES.index(pipe)}\n" * LINES)
-            merger.terminate()
-            assert merger.wait(timeout=60) == 0, merger.stderr.read()
-        finally:
-            merger.kill()
+    now = stamp()
+    with start_merger("race", *NAMES, folder=folder) as merger:
+        for name, pipe in zip(NAMES, targets):
+            point(folder, name, pipe)
+        time.sleep(4)  # The names are checked once a second.
+        for pipe in set(targets):
+            writer = os.open(f"{folder}/{pipe}", os.O_WRONLY | os.O_NONBLOCK)
+            os.set_blocking(writer, True)
+            with open(writer, "w") as file:
+                file.write(f"{now} {PIPES.index(pipe)}\n" * LINES)
+        merger.terminate()
+        expect_clean_stop(merger)
 
-    subprocess.run([PROGRAM, "finish", "race"], cwd=folder, check=True, stdout=subprocess.DEVNULL)
+    finish(folder=folder)
     with open(f"{folder}/race/feed") as feed:
         readings = [tuple(line.split()[1:3]) for line in feed]
     sources = {(name, PIPES[int(bib)]) for name, bib in readings}

@@ -1,14 +1,14 @@
 #!/usr/bin/env python3
 """Has a start fail while writers are waiting for it, and then gives the right command."""
 import concurrent.futures
-import datetime
 import os
 import subprocess
 import tempfile
 import threading
 import time
 
-PROGRAM = os.environ["PROGRAM"]
+from helpers import finish, launch_merger, stamp
+
 MATS = "start 5k 10k 15k 20k half 25k 30k 35k 40k".split()
 LINES = 100
 
@@ -22,8 +22,8 @@ class Writer(threading.Thread):
         self.start()
 
     def run(self):
-        stamp = datetime.datetime.now(datetime.timezone.utc).isoformat(timespec="milliseconds")
-        backlog = "".join(f"{stamp} {bib}\n" for bib in range(LINES)).encode()
+        now = stamp()
+        backlog = "".join(f"{now} {bib}\n" for bib in range(LINES)).encode()
         with open(self.path, "wb", buffering=0) as pipe:
             try:
                 pipe.write(backlog)
@@ -40,27 +40,20 @@ class Race:
         self.writers = [Writer(f"{self.folder}/{mat}") for mat in waiting]
         time.sleep(0.1)
 
-    def run(self, arguments, limit=None):
+    def run(self, arguments, max_files=None):
         """Returns the exit code and messages. If it starts, it's stopped once the writers end."""
-        command = [PROGRAM, "run", *arguments]
-        if limit:
-            command = ["sh", "-c", f'ulimit {limit} && exec "$@"', "sh", *command]
-        merger = subprocess.Popen(command, cwd=self.folder, stderr=subprocess.PIPE, text=True)
-        with merger:
-            try:
-                messages = merger.stderr.readline()
-                if "started" in messages:
-                    for writer in self.writers:
-                        writer.join(timeout=30)
-                    merger.terminate()
-                return merger.wait(timeout=60), messages + merger.stderr.read()
-            finally:
-                merger.kill()
+        with launch_merger(*arguments, folder=self.folder, max_files=max_files) as merger:
+            messages = merger.stderr.readline()
+            if "started" in messages:
+                for writer in self.writers:
+                    writer.join(timeout=30)
+                merger.terminate()
+            return merger.wait(timeout=60), messages + merger.stderr.read()
 
     def check_has_all_that_was_sent(self):
         assert self.run(["race", *MATS])[0] == 0
         sent = sum(writer.sent for writer in self.writers)
-        summary = subprocess.check_output([PROGRAM, "finish", "race"], cwd=self.folder, text=True)
+        summary = finish(folder=self.folder)
         assert summary == f"in the feed: {sent}, late: 0, scraps: 0\n", f"sent {sent}, {summary}"
 
     def check_refused(self, arguments, exit_code, message):
@@ -96,7 +89,7 @@ def check_bad_name(position, name, spoil, exit_code, message):
 def check_file_limit(max_files):
     """Returns the exit code of a start that may only open that many files."""
     race = Race(waiting=MATS)
-    code, messages = race.run(["race", *MATS, "stray"], limit=f"-n {max_files}")
+    code, messages = race.run(["race", *MATS, "stray"], max_files)
     race.check_has_all_that_was_sent()
     if "started" not in messages:
         assert code == 1 and messages.count("marathon:") == 1, f"{max_files}: {code}, {messages}"

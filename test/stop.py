@@ -1,15 +1,14 @@
 #!/usr/bin/env python3
 """Stops the merger by each signal while the largest possible pipe is full, and while a writer
 is still sending."""
-import datetime
 import fcntl
 import os
 import signal
-import subprocess
 import termios
 import time
 
-PROGRAM = os.environ["PROGRAM"]
+from helpers import expect_clean_stop, finish, stamp, start_merger
+
 PIPE_BYTES = 1 << 20
 BURST_LINES = 500_000
 
@@ -24,31 +23,26 @@ def send_and_see_read(text):
 
 def check_stop(stop_signal, earlier_lines):
     race = stop_signal.name
-    stamp = datetime.datetime.now(datetime.timezone.utc).isoformat(timespec="milliseconds")
-    bibs = [str(100_000 + i) for i in range(PIPE_BYTES // len(f"{stamp} 100000\n"))]
-    backlog = "".join(f"{stamp} {bib}\n" for bib in bibs).encode()
+    now = stamp()
+    bibs = [str(100_000 + i) for i in range(PIPE_BYTES // len(f"{now} 100000\n"))]
+    backlog = "".join(f"{now} {bib}\n" for bib in bibs).encode()
 
-    command = [PROGRAM, "run", race, "start", "finish", "--wait", "1h"]
-    with subprocess.Popen(command, stderr=subprocess.PIPE, text=True) as merger:
-        try:
-            assert "started" in merger.stderr.readline()
-            send_and_see_read(f"{stamp} 1\n" * earlier_lines)
+    with start_merger(race, "start", "finish", "--wait", "1h") as merger:
+        send_and_see_read(f"{now} 1\n" * earlier_lines)
 
-            # The merger is paused, so that it has read none of this when the signal comes.
-            merger.send_signal(signal.SIGSTOP)
-            os.waitpid(merger.pid, os.WUNTRACED)
-            pipe = os.open("start", os.O_WRONLY | os.O_NONBLOCK)
-            fcntl.fcntl(pipe, fcntl.F_SETPIPE_SZ, PIPE_BYTES)
-            assert os.write(pipe, backlog) == len(backlog)
-            os.close(pipe)
+        # The merger is paused, so that it has read none of this when the signal comes.
+        merger.send_signal(signal.SIGSTOP)
+        os.waitpid(merger.pid, os.WUNTRACED)
+        pipe = os.open("start", os.O_WRONLY | os.O_NONBLOCK)
+        fcntl.fcntl(pipe, fcntl.F_SETPIPE_SZ, PIPE_BYTES)
+        assert os.write(pipe, backlog) == len(backlog)
+        os.close(pipe)
 
-            merger.send_signal(stop_signal)
-            merger.send_signal(signal.SIGCONT)
-            assert merger.wait(timeout=60) == 0, merger.stderr.read()
-        finally:
-            merger.kill()
+        merger.send_signal(stop_signal)
+        merger.send_signal(signal.SIGCONT)
+        expect_clean_stop(merger)
 
-    subprocess.run([PROGRAM, "finish", race], check=True)
+    finish(race)
     with open(f"{race}/feed") as feed:
         published = [line.split()[2] for line in feed]
     assert published == ["1"] * earlier_lines + bibs, f"{race} lost readings"
@@ -56,28 +50,23 @@ def check_stop(stop_signal, earlier_lines):
 
 def check_write_during_sync():
     """A stop's last sync is slow. Whatever a pipe still takes then has to be journaled too."""
-    stamp = datetime.datetime.now(datetime.timezone.utc).isoformat(timespec="milliseconds")
+    now = stamp()
     sent = 200_000
-    command = [PROGRAM, "run", "slow", "start", "--wait", "0s"]
-    with subprocess.Popen(command, stderr=subprocess.PIPE, text=True) as merger:
+    with start_merger("slow", "start", "--wait", "0s") as merger:
+        send_and_see_read(f"{now} 1\n" * sent)
+        merger.terminate()
+        while merger.poll() is None and not os.path.exists("slow/syncing"):
+            pass
         try:
-            assert "started" in merger.stderr.readline()
-            send_and_see_read(f"{stamp} 1\n" * sent)
-            merger.terminate()
-            while merger.poll() is None and not os.path.exists("slow/syncing"):
-                pass
-            try:
-                pipe = os.open("start", os.O_WRONLY | os.O_NONBLOCK)
-                os.write(pipe, f"{stamp} 2\n".encode())
-                os.close(pipe)
-                sent += 1
-            except OSError:
-                pass  # The writer knows that it has to send this again.
-            assert merger.wait(timeout=60) == 0, merger.stderr.read()
-        finally:
-            merger.kill()
+            pipe = os.open("start", os.O_WRONLY | os.O_NONBLOCK)
+            os.write(pipe, f"{now} 2\n".encode())
+            os.close(pipe)
+            sent += 1
+        except OSError:
+            pass  # The writer knows that it has to send this again.
+        expect_clean_stop(merger)
 
-    summary = subprocess.check_output([PROGRAM, "finish", "slow"], text=True)
+    summary = finish("slow")
     assert summary == f"in the feed: {sent}, late: 0, scraps: 0\n", f"sent {sent}, {summary}"
 
 
