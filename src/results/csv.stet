@@ -5,13 +5,17 @@ import /src/spans { span_text }
 pub fn text(course: [Text], ordered: [Row]) -> Text {
   header: List<Text> = ["place", "bib", "elapsed"]
   var csv = "{(header + course).join(",")},notes\n"
-  for index, place in places(ordered) { csv.add(line(place, ordered[index])) }
+  for index, place in places(ordered) { add_line(edit csv, place, ordered[index]) }
   csv
 }
 
-fn line(place: Int?, row: Row) -> Text {
-  shown_place = place.map(number => "{number}") else ""
-  elapsed = row.elapsed().map(span => span_text(span)) else ""
-  times = row.times.map(time => time.map(moment => "{moment},") else ",")
-  "{shown_place},{row.bib},{elapsed},{times.join("")}{row.notes.join("; ")}\n"
+fn add_line(edit csv: Text, place: Int?, row: Row) {
+  if place is some(number) { csv.add("{number}") }
+  csv.add(",{row.bib},")
+  if row.elapsed() is some(span) { csv.add(span_text(span)) }
+  for time in row.times {
+    if time is some(moment) { csv.add(",{moment}") } else { csv.add(",") }
+  }
+
+  csv.add(",{row.notes.join("; ")}\n")
 }
