@@ -12,13 +12,13 @@ import time
 import ./clocks { Correction, Direction, ReadingNumber, Refusal }
 import ./corrections
 import ./finish
-import ./outbox { Outbox, Unsent }
 import ./options { Options }
+import ./outbox { Outbox, Unsent }
 import ./pipes { Pipes }
 import ./race { Race }
 import ./session { Session }
-import ./start
 import ./spans { Span }
+import ./start
 
 // Merges the readings from a race's checkpoints into one feed, in time order.
 type Command =
